@@ -1,0 +1,63 @@
+// What a refrigerator's logger recorded, in order of time.
+import ./local_time
+
+pub type Hundredths = Decimal(2)
+
+// A logger that reports a temperature outside this range, such as -127, has lost its probe.
+pub type Celsius = Hundredths where -50 <= it <= 70
+
+pub fn degrees(temperature: Celsius) -> F64 { F64(temperature.units) / 100.0 }
+
+// `off` is the rest between two cooling cycles, and `outage` means that there's no power.
+pub type Compressor = on | off | outage
+pub type Door = closed | open
+
+pub data Reading { time: Moment, inside: Celsius, room: Celsius, compressor: Compressor }
+
+// The door was seen in this state at this time.
+pub data DoorMark { time: Moment, door: Door }
+
+// One unit's rows as they were read, in any order and perhaps with repeats.
+pub data Rows {
+  readings: List<Reading> = [],
+  door_marks: List<DoorMark> = [],
+  unusable: List<Moment> = [],  // the times of rows with a missing or impossible value
+}
+
+pub type Log {
+  pub readonly unit: Text,
+  pub readonly readings: List<Reading>,
+  pub readonly door_marks: List<DoorMark>,
+  pub readonly unusable: List<Moment>,
+}
+  claim every j in 0..@readings.size {
+    every i in 0..j { @readings[i].time <= @readings[j].time }
+  }
+  claim every j in 0..@door_marks.size {
+    every i in 0..j { @door_marks[i].time <= @door_marks[j].time }
+  }
+
+// A unit has two different readings for one time.
+pub data Conflict { unit: Text, time: Moment }
+
+pub fn Conflict.message(self) -> Text {
+  "{@unit} has two different readings for {local_time.format(@time)}"
+}
+
+// Puts the rows in order. Exports often overlap, so a repeated row counts once.
+pub fn Log.new(unit: Str, take rows: Rows) -> Log {
+  rows.readings.sort_by(reading => reading.time)
+  rows.readings.dedup()
+  for at in 1..rows.readings.size {
+    time = rows.readings[at].time
+    if time == rows.readings[at - 1].time { fail Conflict { unit, time } }
+  }
+
+  rows.door_marks.sort_by(mark => (mark.time, Int(mark.door)))
+  rows.door_marks.dedup()
+  rows.unusable.sort()
+  rows.unusable.dedup()
+
+  Rows { readings, door_marks, unusable } = take rows
+  Log { unit, readings, door_marks, unusable }
+}

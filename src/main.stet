@@ -1,0 +1,60 @@
+// The command line: reads the logs, and prints the report. No other module uses a port.
+import cli
+import csv
+import io
+import system
+import ./log_files { BadLine, Fleet }
+import ./logs
+
+// Estimates how long each vaccine refrigerator would stay cold in a power cut.
+data Options {
+  files: Files,  // CSV logs with the columns unit, time, inside_c, room_c, compressor and door
+}
+
+type Files = List<cli.File> where it.size > 0
+
+Options is cli.Cli { files as "LOG" }
+
+// The ways that a run can fail. Each one holds the message for the user.
+type Failure = bad_log(Text) | read_failed(Text)
+
+fn read_file(edit fleet: Fleet, file: cli.File) {
+  var rows = csv.named_line_reader(','), line_number = 0
+  io.reader(file.path()).each_line(line => {
+    line_number += 1
+    fleet.add_line(edit rows, line)
+  }) catch e {
+    match e {
+      BadLine(bad) => fail Failure.bad_log("{file.path()}: line {line_number}: {bad.message}")
+      io.Error(reason) => fail Failure.read_failed("{reason}")
+    }
+  }
+}
+
+fn read_logs(files: [cli.File]) -> List<logs.Log> {
+  var fleet = Fleet()
+  for file in files { read_file(edit fleet, file) }
+  all_logs = fleet.into_logs() catch conflict { fail Failure.bad_log(conflict.message()) }
+  if all_logs.is_empty() { fail Failure.bad_log("the logs have no rows") }
+  all_logs
+}
+
+fn report_error(exit_code: u8, message: Str) -> u8 {
+  io.report(exit_code, "holdover: {system.unquoted_line(message)}")
+}
+
+fn main() -> u8 {
+  options = cli.read<Options>("holdover") catch e { return cli.report(e) }
+  all_logs = read_logs(options.files) catch failure {
+    return match failure {
+      :bad_log(message) => report_error(1, message)
+      :read_failed(message) => report_error(2, message)
+    }
+  }
+
+  for log in all_logs {
+    Console.print("{log.unit}: {log.readings.size.with_noun("reading", "readings")}")
+  }
+
+  0
+}
