@@ -1,0 +1,72 @@
+import ./logs { DoorMark, Reading, Rows }
+
+fn hour(n: Int) -> Moment { Moment.epoch() + n * 1h }
+
+// Forty days in which every sensor keeps changing.
+fn working_rows(every_minutes: Int = 10) -> Rows {
+  var rows = Rows {}
+  for n in 0..40 * 24 * 60 / every_minutes {
+    time = Moment.epoch() + n * every_minutes * 1m
+    rows.readings.push(
+      if n % 2 == 0 {
+        Reading { time, inside: 4, room: 24, compressor: :off }
+      } else {
+        Reading { time, inside: 5, room: 25, compressor: :on }
+      }
+    )
+    rows.door_marks.push(DoorMark { time, door: if n % 2 == 0 { :open } else { :closed } })
+  }
+
+  rows
+}
+
+fn with_signal(take rows: Rows, signal: Signal, first: Moment, last: Moment) -> Log {
+  for at in 0..rows.readings.size {
+    if not (first <= rows.readings[at].time <= last) { continue }
+    match signal {
+      :inside(value) => rows.readings[at].inside = value
+      :room(value) => rows.readings[at].room = value
+      :compressor(state) => rows.readings[at].compressor = state
+      :door(state) => rows.door_marks[at].door = state
+    }
+  }
+
+  Log("A", rows)
+}
+
+test "working sensors have no faults" { expect find(Log("A", working_rows())).is_empty() }
+
+test "each sensor is stuck at its limit, and not before" {
+  (signal, hours) = each(
+    (Signal.inside(4.5), 6),
+    (Signal.room(20), 12),
+    (Signal.compressor(:off), 72),
+    (Signal.door(:open), 6),
+  )
+  first = hour(10)
+  last = hour(10 + hours)
+  expect find(with_signal(working_rows(), signal, first, last))
+    == [Fault { signal, first, last, is_ongoing: false }]
+
+  // The same spell, but it ends a second earlier.
+  var rows = working_rows()
+  rows.readings[(10 + hours) * 6].time -= 1s
+  rows.door_marks[(10 + hours) * 6].time -= 1s
+  expect find(with_signal(rows, signal, first, last)).is_empty()
+}
+
+test "a sensor that's still stuck when the log ends is an ongoing fault" {
+  signal = each(Signal.inside(4.5), Signal.compressor(:on), Signal.door(:closed))
+  found = find(with_signal(working_rows(), signal, hour(24) + 10m, hour(1000)))
+  expect found == [Fault { signal, first: hour(24) + 10m, last: hour(960) - 10m, is_ongoing: true }]
+  expect found[0].spoils_readings() == (signal != :door(:closed))
+}
+
+test "a long outage isn't a stuck compressor signal" {
+  expect find(with_signal(working_rows(), :compressor(:outage), hour(10), hour(200))).is_empty()
+}
+
+test "a few equal readings that are far apart aren't a stuck sensor" {
+  expect find(with_signal(working_rows(60), :inside(4.5), hour(10), hour(20))).is_empty()
+  expect find(with_signal(working_rows(60), :inside(4.5), hour(10), hour(21))).size == 1
+}
