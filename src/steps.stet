@@ -1,0 +1,75 @@
+// Screens a log, and splits what's left into routine running and outages. The fit and its check
+// take nothing but these steps, which only this module can make.
+import ./doors
+import ./faults { Fault }
+import ./logs { Compressor, Log, Reading, degrees }
+
+// Over a longer gap, the compressor could have run unseen.
+const max_gap = 30m
+
+// Two readings that follow each other, with the compressor in the same state at both.
+pub type Step { pub readonly start: Reading, pub readonly end: Reading }
+
+pub fn Step.compressor(self) -> Compressor { @start.compressor }
+
+pub fn Step.hours(self) -> F64 { (@end.time - @start.time).float_seconds() / 3600.0 }
+
+// How much warmer the inside got, in °C.
+pub fn Step.rise(self) -> F64 { degrees(@end.inside) - degrees(@start.inside) }
+
+pub fn Step.mean_room(self) -> F64 { (degrees(@start.room) + degrees(@end.room)) / 2.0 }
+
+// How much warmer the room was than the inside, times how long, in degree-hours. The heat that
+// leaks in is proportional to this.
+pub fn Step.exposure(self) -> F64 {
+  (@mean_room() - (degrees(@start.inside) + degrees(@end.inside)) / 2.0) * @hours()
+}
+
+// The steps that may enter the fit.
+pub type Routine { pub readonly steps: List<Step> }
+  claim every step in @steps {
+    step.start.compressor != :outage and step.end.compressor != :outage
+  }
+
+pub data Screened { routine: Routine, outage_steps: List<Step> }
+
+spec fn is_trustworthy(log: Log, found: [Fault], reading: Reading) -> Bool {
+  not doors.is_during_or_just_after_opening(log, reading.time) and every fault in found {
+    fault.signal is :door(:closed) or reading.time < fault.first or reading.time > fault.last
+  }
+}
+
+spec fn is_undisturbed(log: Log, found: [Fault], step: Step) -> Bool {
+  is_trustworthy(log, found, step.start)
+    and is_trustworthy(log, found, step.end)
+    and every mark in log.door_marks {
+      mark.door == :closed or mark.time < step.start.time or mark.time > step.end.time
+    }
+}
+
+fn can_trust(log: Log, found: [Fault], reading: Reading) -> Bool {
+  claim result == is_trustworthy(log, found, reading)
+
+  not doors.disturbs(log, reading.time)
+    and not found.any(fault => fault.spoils_readings() and fault.covers(reading.time))
+}
+
+pub fn screen(log: Log, found: [Fault]) -> Screened {
+  // No step has a reading that a door or a stuck sensor spoiled, or has an opening in its middle.
+  claim every step in result.routine.steps { is_undisturbed(log, found, step) }
+  claim every step in result.outage_steps { is_undisturbed(log, found, step) }
+  claim result.outage_steps.is_empty()
+    or any reading in log.readings { reading.compressor == :outage }
+
+  var routine = List<Step>(), outage_steps = List<Step>()
+  for at in 1..log.readings.size {
+    start = log.readings[at - 1]
+    end = log.readings[at]
+    if start.compressor != end.compressor or end.time - start.time > max_gap { continue }
+    if not (can_trust(log, found, start) and can_trust(log, found, end)) { continue }
+    step = Step { start, end }
+    if start.compressor == :outage { outage_steps.push(step) } else { routine.push(step) }
+  }
+
+  Screened { routine: Routine { steps: routine }, outage_steps }
+}

@@ -1,0 +1,41 @@
+import ./logs { DoorMark, Rows }
+
+fn minute(n: Int) -> Moment { Moment.epoch() + n * 1m }
+
+fn log_of(states: [(Int, Compressor)], take door_marks: List<DoorMark> = []) -> Log {
+  readings =
+    states.map(((at, compressor)) => Reading { time: minute(at), inside: 4, room: 24, compressor })
+  Log("A", Rows { readings, door_marks })
+}
+
+fn starts(steps: [Step]) -> List<Int> { steps.map(step => (step.start.time - minute(0)) / 1m) }
+
+test "a step never spans a gap or a change of state, and outages are kept apart" {
+  log = log_of([
+    (0, :off),
+    (30, :off),
+    (61, :off),
+    (70, :on),
+    (80, :on),
+    (90, :outage),
+    (100, :outage),
+    (110, :on),
+  ])
+  screened = screen(log, [])
+  expect starts(screened.routine.steps) == [0, 70]
+  expect starts(screened.outage_steps) == [90]
+  expect screened.routine.steps[0].exposure() == 10.0
+}
+
+test "an opening between two readings removes the steps around it" {
+  marks = [DoorMark { time: minute(13), door: :open }, DoorMark { time: minute(14), door: :closed }]
+  log = log_of(List.filled_by(8, n => (n * 10, Compressor.off)), copy marks[..])
+  expect starts(screen(log, []).routine.steps) == [0, 50, 60]
+}
+
+test "a stuck sensor's readings are left out" {
+  log = log_of(List.filled_by(8, n => (n * 10, Compressor.off)))
+  fault = Fault { signal: :room(24), first: minute(20), last: minute(40), is_ongoing: false }
+  expect starts(screen(log, [fault]).routine.steps) == [0, 50, 60]
+  expect screen(log, [Fault { ..fault, signal: :door(:closed) }]).routine.steps.size == 7
+}
