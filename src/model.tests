@@ -1,0 +1,43 @@
+import ./logs { Log }
+import ./simulated { Fridge, hour }
+
+fn fit_log(log: Log) -> Model { fit(usable_days(steps.screen(log, []).routine)) }
+
+test "the fit finds a simulated unit's leak and cooling" {
+  time_constant = each(12.0, 40.0, 150.0)
+  model = fit_log(Fridge { time_constant, seed: each(1..4) }.log())
+  expect (model.leak * time_constant).is_near(1.0, 0.03)
+  expect (model.leak - 1.0 / time_constant).abs() <= 4.0 * model.leak_error
+  expect model.cooling is some(cooling) and cooling.is_near(4.0, 0.15)
+}
+
+test "what's read near a door opening or in an outage makes no difference to the fit" {
+  var rows = Fridge {}.rows()
+  for edit reading in rows.readings {
+    // The door opens at 09:03, and is next seen closed at 09:10.
+    minute = ((reading.time - hour(0)) / 1m) % 1440
+    if 550 <= minute <= 580 or reading.compressor == :outage { reading.inside += 9 }
+  }
+
+  expect fit_log(Log("A", rows)) == fit_log(Fridge {}.log())
+}
+
+test "a fit needs five days" {
+  expect fit_log(Fridge { days: each(0, 1, 4) }.log()) fails :too_few_days
+  expect fit_log(Fridge { days: 5 }.log()).leak > 0.0
+}
+
+test "a unit that doesn't warm while it rests has no model" {
+  var rows = Fridge {}.rows(), n = 0
+  for edit reading in rows.readings {
+    reading.inside = if n % 2 == 0 { 4.0 } else { 4.1 }
+    n += 1
+  }
+
+  expect fit_log(Log("A", rows)) fails :erratic
+}
+
+test "in one time constant, the inside closes 63% of its gap to the room" {
+  expect Model { leak: 0.1, leak_error: 0.0, cooling: none }.warmed(5.0, 25.0, 10.0)
+    .is_near(17.642, 0.001)
+}

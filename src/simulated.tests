@@ -1,0 +1,78 @@
+// A simulated refrigerator, whose true behavior the tests know. It's worked out minute by minute,
+// and shares no code with the model.
+import math
+import random
+import ./local_time
+import ./logs { Celsius, Compressor, DoorMark, Log, Reading, Rows }
+
+pub data Fridge {
+  unit: Text = "A",
+  days: Int = 20,
+  time_constant: F64 = 40.0,      // in hours, which is 1 / leak
+  final_leak_factor: F64 = 1.0,   // the leak changes steadily, to this many times what it was
+  outage_leak_factor: F64 = 1.0,  // anything but 1 is behavior that the model doesn't have
+  final_cooling_factor: F64 = 1.0,
+  final_room_shift: F64 = 0.0,
+  outages: List<(Int, Int)> = [(10 * 24, 6)],  // the hour that each begins, and its length in hours
+  seed: Int = 1,
+}
+
+pub fn hour(n: Int) -> Moment {
+  (local_time.parse("2026-03-01 00:00") else panic("that's a time")) + n * 1h
+}
+
+// A sensor has noise, and reads in tenths of a degree.
+fn sense(truth: F64, edit rng: random.Rng) -> Celsius {
+  tenths = ((truth + 0.04 * rng.normal()) * 10.0).round().to_int() else panic("it's finite")
+  logs.Hundredths.units(tenths * 10)
+}
+
+// The thermostat keeps the inside between 3.5 and 5.5 °C. The door is opened three times a day.
+pub fn Fridge.rows(self) -> Rows {
+  var rng = random.new(@seed), rows = Rows {}, inside = 4.5, warm_air = 0.0, state = Compressor.off
+  start = hour(0)
+  for minute in 0..@days * 1440 {
+    time = start + minute * 1m
+    progress = F64(minute) / F64(@days * 1440)
+    room = 24.0 + 4.0 * (math.tau * F64(minute) / 1440.0).sin() + @final_room_shift * progress
+    is_outage = @outages.any(((first, hours)) => first <= minute / 60 < first + hours)
+    if is_outage {
+      state = :outage
+    } else if inside >= 5.5 {
+      state = :on
+    } else if inside <= 3.5 or state == :outage {
+      state = :off
+    }
+
+    if minute % 1440 is 543 | 723 | 963 {
+      rows.door_marks.push(DoorMark { time, door: :open })
+      warm_air = 4.0
+      inside += 0.2
+    }
+
+    if minute % 10 == 0 {
+      rows.door_marks.push(DoorMark { time, door: :closed })
+      rows.readings.push(Reading {
+        time,
+        inside: sense(inside + warm_air, edit rng),
+        room: sense(room, edit rng),
+        compressor: state,
+      })
+    }
+
+    var leak = (1.0 + (@final_leak_factor - 1.0) * progress) / @time_constant
+    if is_outage { leak *= @outage_leak_factor }
+    cooling = if state == :on {
+      4.0 * (1.0 + (@final_cooling_factor - 1.0) * progress)
+    } else {
+      0.0
+    }
+
+    inside += (leak * (room - inside) - cooling) / 60.0
+    warm_air *= 0.85
+  }
+
+  rows
+}
+
+pub fn Fridge.log(self) -> Log { Log(@unit, @rows()) }
