@@ -10,6 +10,9 @@ pub const cold_limit = 8.0
 // A smaller rise, in °C, is too close to a sensor's noise to confirm anything.
 const min_rise = 1.0
 
+// If the room is on average less than this many °C warmer than the inside, the same goes for it.
+const min_room_gap = 5.0
+
 // A prediction may be off by this many °C, plus this share of the rise that it predicts.
 const tolerance = 0.5
 const tolerance_share = 0.15
@@ -87,15 +90,16 @@ table judge(was_warmer: Bool, warmed_enough: Bool, was_colder: Bool) -> Verdict 
   false | true  | false => :matched
 }
 
-// Holdover only depends on the warming up to the cold limit, so this measures no further than it
-// has to beyond that.
+// Holdover only depends on the warming up to the cold limit. So this stops measuring there, as long
+// as the rise is well clear of the noise.
 fn observed_leak(stretch: [Step]) -> F64? {
-  var exposure = 0.0, rise = 0.0
+  var hours = 0.0, exposure = 0.0, rise = 0.0
   for step in stretch {
+    hours += step.hours()
     exposure += step.exposure()
     rise = F64(step.end.inside.units - stretch[0].start.inside.units) / 100.0
-    if rise >= min_rise and degrees(step.end.inside) > cold_limit { break }
+    if rise >= 2.0 * min_rise and degrees(step.end.inside) > cold_limit { break }
   }
 
-  if rise >= min_rise and exposure > 0.0 { rise / exposure } else { none }
+  if rise >= min_rise and exposure >= min_room_gap * hours { rise / exposure } else { none }
 }

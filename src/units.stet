@@ -1,0 +1,117 @@
+// Decides what can be said about each unit, and ranks the units.
+import time
+import ./faults { Fault }
+import ./holdover { Holdover, HotRoom }
+import ./local_time
+import ./logs { Log }
+import ./model { Day, Model }
+import ./outages { Check }
+import ./steps
+
+// A fit is out of date if the unit's log goes on for more than this many days after it.
+const max_fit_age_days = 7
+
+// Why no holdover is promised.
+pub table Refusal | message: Str {
+  stuck_sensor    | "a sensor is still stuck"
+  no_outage       | "no recorded outage"
+  too_few_days    | "fewer than 5 days of usable routine readings"
+  erratic         | "its routine readings don't fit the model"
+  out_of_date     | "no usable routine readings in the last 7 days of its log"
+  warmed_faster   | "it warmed faster than predicted in an outage"
+  unconfirmed     | "no outage showed enough undisturbed warming to check the model"
+}
+
+pub type Outcome = promised(Holdover) | refused(Refusal)
+
+// A unit's current model, the days that it was fitted to, and its checks.
+pub data Fit { fitted: Model, recent: List<Day>, checks: List<Check> }
+
+pub fn Fit.last_date(self) -> time.Date { @recent[@recent.size - 1].date }
+
+pub data Assessment {
+  unit: Text,
+  faults: List<Fault>,
+  unusable: List<Moment>,
+  fit: Fit?,
+  outcome: Outcome,
+}
+
+pub fn assess(log: Log, room: HotRoom) -> Assessment {
+  claim result.unit == log.unit
+  claim result.faults == faults.find(log)
+  claim if result.outcome is :promised(_) {
+    (any reading in log.readings { reading.compressor == :outage })
+      and (every fault in result.faults { not fault.is_ongoing or fault.signal is :door(:closed) })
+      and result.fit is some(fit)
+      and (every one in fit.checks { one.verdict != :warmed_faster })
+      and any one in fit.checks { one.verdict is :matched | :stayed_colder }
+  }
+
+  found = faults.find(log)
+  screened = steps.screen(log, found)
+  days = model.usable_days(screened.routine)
+  recent = days.last_items(model.window_days)
+  fitted = model.fit(recent) catch e {
+    reason = refusal_of_log(log, found) else match e {
+      :too_few_days => Refusal.too_few_days
+      :erratic => Refusal.erratic
+    }
+
+    return Assessment {
+      unit: log.unit,
+      faults: found,
+      unusable: log.unusable,
+      fit: none,
+      outcome: :refused(reason),
+    }
+  }
+
+  fit = Fit { fitted, recent, checks: outages.check_all(screened.outage_steps, days, fitted) }
+  outcome: Outcome = match refusal_of_log(log, found) else refusal_of_fit(log, fit) {
+    some(reason) => :refused(reason)
+    none => :promised(holdover.estimate(recent, fitted, fit.checks, room))
+  }
+
+  Assessment { unit: log.unit, faults: found, unusable: log.unusable, fit, outcome }
+}
+
+fn refusal_of_log(log: Log, found: [Fault]) -> Refusal? {
+  if found.any(fault => fault.is_ongoing and fault.spoils_readings()) { return :stuck_sensor }
+  if not log.readings.any(reading => reading.compressor == :outage) { return :no_outage }
+  none
+}
+
+fn refusal_of_fit(log: Log, fit: Fit) -> Refusal? {
+  if fit.checks.any(one => one.verdict == :warmed_faster) { return :warmed_faster }
+  if not fit.checks.any(one => one.supports_model()) { return :unconfirmed }
+
+  // Every row has a door mark, even if the rest of it is unusable.
+  last_row = log.door_marks.last() else panic("a log that was fitted has rows")
+  age = time.days_between(fit.last_date(), local_time.date(last_row.time))
+  if age > max_fit_age_days { :out_of_date } else { none }
+}
+
+pub fn Assessment.minutes(self) -> Int? {
+  if @outcome is :promised(promise) { promise.minutes } else { none }
+}
+
+// Returns the shortest holdover first, and the units that have none last. Ties go by name.
+pub fn rank(all_logs: [Log], room: HotRoom) -> List<Assessment> {
+  claim result.size == all_logs.size
+  claim every log in all_logs {
+    any one in result { one.unit == log.unit }
+  }
+
+  claim every j in 0..result.size {
+    every i in 0..j {
+      if result[j].outcome is :promised(later) {
+        result[i].outcome is :promised(earlier) and earlier.minutes <= later.minutes
+      }
+    }
+  }
+
+  var ranked = all_logs.map(log => assess(log, room))
+  ranked.sort_by(one => (one.minutes() is none, one.minutes() else 0, one.unit[..]))
+  ranked
+}

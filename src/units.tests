@@ -1,0 +1,120 @@
+import ./logs { Celsius, Rows }
+import ./simulated { Fridge, hour }
+
+fn minutes_of(log: Log, room: HotRoom = 35) -> Int {
+  assess(log, room).minutes() else panic("it should have a holdover")
+}
+
+// Cuts the power at the top of the thermostat's cycle, and waits for the inside to pass 8 °C.
+fn true_minutes(leak: F64, room: F64) -> Int {
+  var inside = 5.5, seconds = 0
+  while inside <= 8.0 {
+    inside += leak * (room - inside) / 3600.0
+    seconds += 1
+  }
+
+  seconds / 60
+}
+
+fn with_inside(take rows: Rows, inside: Celsius, first: Moment, last: Moment) -> Log {
+  for edit reading in rows.readings {
+    if first <= reading.time <= last { reading.inside = inside }
+  }
+
+  Log("A", rows)
+}
+
+type TimeConstant = Int where 12 <= it <= 120
+type Percent = Int where 70 <= it <= 200
+type Room = Int where 25 <= it <= 45
+type OutageHour = Int where 0 <= it <= 18 * 24
+
+test "holdover is never longer than the truth, nor uselessly short" (
+  time_constant: TimeConstant,
+  final_leak: Percent,
+  room: Room,
+  outage_hour: OutageHour,
+  seed: u16,
+) {
+  set_time_limit(120s)
+  fridge = Fridge {
+    time_constant: F64(time_constant),
+    final_leak_factor: F64(final_leak) / 100.0,
+    outages: [(outage_hour, 30)],
+    seed,
+  }
+
+  promised = minutes_of(fridge.log(), logs.Hundredths.units(room * 100))
+  truth = true_minutes(fridge.final_leak_factor / fridge.time_constant, F64(room))
+  expect promised <= truth
+
+  // A unit that has improved is still held to what its outage showed.
+  worst_leak = max(fridge.final_leak_factor, 1.0) / fridge.time_constant
+  expect promised * 100 >= true_minutes(worst_leak, F64(room)) * 60
+}
+
+test "warming that's measured near room temperature doesn't set the holdover" {
+  fridge = Fridge { time_constant: 18.0, final_leak_factor: 1.98, outages: [(431, 30)], seed: 10 }
+  expect minutes_of(fridge.log(), 25) * 100 >= true_minutes(1.98 / 18.0, 25.0) * 60
+}
+
+test "an outage that was a little worse than predicted shortens the holdover" {
+  promised = minutes_of(Fridge { outage_leak_factor: 1.25 }.log())
+  expect promised <= true_minutes(1.25 / 40.0, 35.0)
+}
+
+test "an outage that was better than predicted doesn't lengthen the holdover" {
+  expect minutes_of(Fridge { outage_leak_factor: 0.5 }.log()) <= true_minutes(1.0 / 40.0, 35.0)
+}
+
+test "a unit that already runs too warm has a holdover of zero" {
+  var rows = Fridge {}.rows()
+  for edit reading in rows.readings {
+    reading.inside += 4
+    reading.room += 4
+  }
+
+  expect minutes_of(Log("A", rows)) == 0
+}
+
+test "each reason for promising nothing" {
+  (fridge, reason) = each(
+    (Fridge { outages: [] }, Refusal.no_outage),
+    (Fridge { days: 4, outages: [(24, 6)] }, Refusal.too_few_days),
+    (Fridge { outages: [(240, 1)] }, Refusal.unconfirmed),
+    (Fridge { outage_leak_factor: 1.6 }, Refusal.warmed_faster),
+    (Fridge { outages: [(5 * 24, 16 * 24)] }, Refusal.out_of_date),
+  )
+  expect assess(fridge.log(), 35).outcome == :refused(reason)
+}
+
+test "a sensor that's still stuck is a fault, and nothing is promised" {
+  assessment = assess(with_inside(Fridge {}.rows(), 4.55, hour(470), hour(480)), 35)
+  expect assessment.faults.map(fault => fault.signal) == [:inside(4.55)]
+  expect assessment.outcome == :refused(:stuck_sensor)
+}
+
+test "a sensor that was stuck through the only outage doesn't pass for a cold unit" {
+  // The second spell is too short to be reported.
+  (first, last) = each((hour(230), hour(250)), (hour(240) + 10m, hour(246)))
+  assessment = assess(with_inside(Fridge {}.rows(), 4.55, first, last), 35)
+  expect assessment.outcome == :refused(:unconfirmed)
+}
+
+test "a sensor that was stuck for days and recovered doesn't lengthen the holdover" {
+  log = with_inside(Fridge {}.rows(), 4.55, hour(300), hour(420))
+  expect assess(log, 35).faults.size == 1
+  expect minutes_of(log) <= true_minutes(1.0 / 40.0, 35.0)
+}
+
+test "the leakiest unit is first, ties go by name, and units with no holdover are last" {
+  fridges = [
+    Fridge { unit: "none", outages: [] },
+    Fridge { unit: "good", time_constant: 80.0 },
+    Fridge { unit: "tie 2" },
+    Fridge { unit: "tie 1" },
+    Fridge { unit: "worst", time_constant: 20.0 },
+  ]
+  expect rank(fridges.map(fridge => fridge.log()), 35).map(one => one.unit)
+    == ["worst", "tie 1", "tie 2", "good", "none"]
+}
