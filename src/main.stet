@@ -3,17 +3,22 @@ import cli
 import csv
 import io
 import system
+import ./holdover
 import ./log_files { BadLine, Fleet }
 import ./logs
+import ./report
+import ./units
 
 // Estimates how long each vaccine refrigerator would stay cold in a power cut.
 data Options {
   files: Files,  // CSV logs with the columns unit, time, inside_c, room_c, compressor and door
+  hot_day: holdover.HotRoom = 35,  // the room's temperature on a hot day, in °C
+  details: Bool,  // also show each unit's model and outage checks
 }
 
 type Files = List<cli.File> where it.size > 0
 
-Options is cli.Cli { files as "LOG" }
+Options is cli.Cli { files as "LOG", hot_day as "--hot-day CELSIUS" }
 
 // The ways that a run can fail. Each one holds the message for the user.
 type Failure = bad_log(Text) | read_failed(Text)
@@ -52,9 +57,9 @@ fn main() -> u8 {
     }
   }
 
-  for log in all_logs {
-    Console.print("{log.unit}: {log.readings.size.with_noun("reading", "readings")}")
-  }
-
+  ranked = units.rank(all_logs, options.hot_day)
+  var text = report.summary(ranked, options.hot_day)
+  if options.details { text += ranked.map(one => report.details(one)).join("") }
+  Console.print(text.trim_end())
   0
 }

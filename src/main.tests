@@ -1,5 +1,6 @@
 // These tests run the real main on a simulated machine.
 import server/scenarios { CommandResult, run_command, start_command, write_file }
+import ./simulated { Fridge, hour, to_csv }
 
 const header = "unit,time,inside_c,room_c,compressor,door\n"
 
@@ -12,10 +13,77 @@ fn refusal(exit_code: u8, message: Str) -> CommandResult {
   CommandResult { exit_code, stderr: "holdover: {message}\n" }
 }
 
-test "a unit's rows may be spread over several files" with scenarios {
+fn printed(text: Str) -> CommandResult { CommandResult { stdout: "{text}\n" } }
+
+test "the report ranks the units, and lists refusals and faults" with scenarios {
+  var stuck = Fridge {}.rows()
+  for edit reading in stuck.readings {
+    if reading.time >= hour(470) { reading.inside = 6.5 }
+  }
+
+  fleet = [
+    Fridge { unit: "Huye", time_constant: 80.0, outages: [(240, 8), (290, 1)] }.csv(),
+    Fridge { unit: "Kirehe", time_constant: 20.0 }.csv(),
+    Fridge { unit: "Musanze", outages: [] }.csv(),
+    to_csv("Rubavu", stuck),
+    "Huye,2026-03-02 10:01,-127,25,off,closed\n",
+  ]
   with_tool(() => {
-    write_file("two.csv", "\u{feff}{header}A,2026-03-01 10:10,4,25,on,closed\r\n")
-    expect run_command("one.csv two.csv") == CommandResult { stdout: "A: 2 readings\n" }
+    write_file("fleet.csv", header + fleet.join(""))
+    expect run_command("fleet.csv") == printed("""
+      Cautious holdover in a 35 °C room, until the inside passes 8 °C
+      Rank  Unit    Minutes    Holdover  Fitted up to  Outage checks
+         1  Kirehe       92  1 h 32 min  2026-03-20    1 matched
+         2  Huye        376  6 h 16 min  2026-03-20    1 matched, 1 inconclusive
+
+      No holdover promised (these may warm up sooner than any ranked unit)
+      Musanze  no recorded outage
+      Rubavu   a sensor is still stuck
+
+      Sensor faults
+      Huye    missing or impossible values in 1 row from 2026-03-02 10:01 to 2026-03-02 10:01
+      Rubavu  inside sensor stuck at 6.5 °C from 2026-03-20 14:00 to 2026-03-20 23:50, and still is
+      """)
+  })
+}
+
+test "the hot day can be changed, and the details show the model" with scenarios {
+  with_tool(() => {
+    write_file("a.csv", header + Fridge {}.csv())
+    expect run_command("a.csv --hot-day 43 --details") == printed("""
+      Cautious holdover in a 43 °C room, until the inside passes 8 °C
+      Rank  Unit  Minutes    Holdover  Fitted up to  Outage checks
+         1  A         138  2 h 18 min  2026-03-20    1 matched
+
+      A
+      Fitted to 14 days from 2026-03-07 to 2026-03-20
+      Time constant 39.9 h, with a standard error of 0.6%
+      The compressor cools by 4.0 °C an hour
+      Holdover assumes a time constant of 34.9 h, starting from 5.6 °C
+      Outage                                Predicted rise  Actual rise  Check
+      2026-03-11 00:00 to 2026-03-11 05:50          2.9 °C       3.0 °C  matched
+      """)
+  })
+}
+
+test "a unit's rows may be spread over several files, in any order and with repeats"
+    with scenarios {
+  text = Fridge {}.csv()
+  lines = text.lines()
+  with_tool(() => {
+    write_file("all.csv", header + text)
+    write_file("early.csv", "\u{feff}" + header + lines[..2000].reversed().join("\r\n"))
+    write_file("late.csv", header + lines[1000..].join("\n"))
+    expect run_command("all.csv").stdout.contains("1 matched")
+    expect run_command("late.csv early.csv --details") == run_command("all.csv --details")
+  })
+}
+
+test "a unit's name can't send codes to the terminal" with scenarios {
+  with_tool(() => {
+    write_file("a.csv", header + Fridge { unit: "A\u{1b}[2J" }.csv())
+    result = run_command("a.csv --details")
+    expect result.exit_code == 0 and not result.stdout.contains("\u{1b}")
   })
 }
 
@@ -38,6 +106,7 @@ test "a missing file or a wrong command line exits with 2" with scenarios {
   with_tool(() => {
     expect run_command("x") == refusal(2, "\"x\": no such file or folder")
     expect run_command("").exit_code == 2
+    expect run_command("one.csv --hot-day {each("8", "71", "warm")}").exit_code == 2
     expect run_command("--help").stdout.contains("usage")
   })
 }

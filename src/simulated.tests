@@ -76,3 +76,19 @@ pub fn Fridge.rows(self) -> Rows {
 }
 
 pub fn Fridge.log(self) -> Log { Log(@unit, @rows()) }
+
+// The rows as lines of a CSV log, with no header.
+pub fn to_csv(unit: Str, rows: Rows) -> Text {
+  var text = ""
+  for r in rows.readings {
+    text.add("{unit},{local_time.format(r.time)},{r.inside},{r.room},{r.compressor},closed\n")
+  }
+
+  for mark in rows.door_marks {
+    if mark.door == :open { text.add("{unit},{local_time.format(mark.time)},,,,open\n") }
+  }
+
+  text
+}
+
+pub fn Fridge.csv(self) -> Text { to_csv(@unit, @rows()) }

@@ -4,7 +4,7 @@ set -eu
 
 printf 'unit,time,inside_c,room_c,compressor,door\nA,2026-03-01 10:00,4,25,on,closed\n' > log.csv
 "$PROGRAM" log.csv > out
-grep -qF 'A: 1 reading' out
+grep -qF 'A  no recorded outage' out
 
 code=0
 "$PROGRAM" missing.csv 2> err || code=$?

@@ -1,0 +1,142 @@
+// Puts the assessments into words.
+import printf
+import unicode
+import ./faults { Fault }
+import ./holdover { HotRoom }
+import ./local_time
+import ./logs { Celsius }
+import ./outages { Check, Verdict, cold_limit }
+import ./units { Assessment, Fit }
+
+// `ranked` is in the order that `units.rank` gave.
+pub fn summary(ranked: [Assessment], room: HotRoom) -> Text {
+  sections = [ranking(ranked, room), refusals(ranked), sensor_faults(ranked)]
+  sections.filter(text => not text.is_empty()).join("\n")
+}
+
+// Returns nothing if there are no rows.
+fn section(title: Str, rows: [List<Text>]) -> Text {
+  if rows.is_empty() { "" } else { "{title}\n{unicode.format_table(rows, [])}" }
+}
+
+fn celsius(temperature: Celsius) -> Text { "{temperature.text().without_trailing_zeros()} °C" }
+
+fn period(first: Moment, last: Moment) -> Text {
+  "{local_time.format(first)} to {local_time.format(last)}"
+}
+
+fn ranking(ranked: [Assessment], room: HotRoom) -> Text {
+  var rows: List<List<Text>> = [
+    ["Rank", "Unit", "Minutes", "Holdover", "Fitted up to", "Outage checks"],
+  ]
+  for one in ranked {
+    minutes = one.minutes() else continue
+    fit = one.fit else panic("a unit with a holdover was fitted")
+    rows.push([
+      "{rows.size}",
+      one.unit,
+      "{minutes}",
+      "{minutes / 60} h {(minutes % 60).zero_pad(2)} min",
+      "{fit.last_date()}",
+      tally(fit.checks),
+    ])
+  }
+
+  if rows.size == 1 { return "" }
+  "Cautious holdover in a {celsius(room)} room, until the inside passes {cold_limit} °C\n"
+    + unicode.format_table(rows, [:right, :left, :right, :right])
+}
+
+table verdict_words(verdict: Verdict) -> Str {
+  :matched       => "matched"
+  :stayed_colder => "stayed colder"
+  :warmed_faster => "warmed faster"
+  :inconclusive  => "inconclusive"
+}
+
+fn tally(checks: [Check]) -> Text {
+  Verdict.all
+    .filter_map(verdict => {
+      count = checks.count(one => one.verdict == verdict)
+      if count == 0 { none } else { "{count} {verdict_words(verdict)}" }
+    })
+    .join(", ")
+}
+
+fn refusals(ranked: [Assessment]) -> Text {
+  var rows = List<List<Text>>()
+  for one in ranked {
+    if one.outcome is :refused(reason) { rows.push([one.unit, reason.message]) }
+  }
+
+  section("No holdover promised (these may warm up sooner than any ranked unit)", rows)
+}
+
+fn sensor_faults(ranked: [Assessment]) -> Text {
+  var rows = List<List<Text>>()
+  for one in ranked {
+    for fault in one.faults {
+      ongoing = if fault.is_ongoing { ", and still is" } else { "" }
+      rows.push([
+        one.unit,
+        "{what_is_stuck(fault)} from {period(fault.first, fault.last)}{ongoing}",
+      ])
+    }
+
+    if one.unusable.first() is some(first) and one.unusable.last() is some(last) {
+      count = one.unusable.size.with_noun("row", "rows")
+      rows.push([one.unit, "missing or impossible values in {count} from {period(first, last)}"])
+    }
+  }
+
+  section("Sensor faults", rows)
+}
+
+fn what_is_stuck(fault: Fault) -> Text {
+  match fault.signal {
+    :inside(value) => "inside sensor stuck at {celsius(value)}"
+    :room(value) => "room sensor stuck at {celsius(value)}"
+    :compressor(state) => "compressor or its sensor stuck {state}"
+    :door(:open) => "door or its sensor stuck open"
+    :door(:closed) => "door unused or its sensor stuck closed"
+  }
+}
+
+// Shows a unit's model and its checks. A unit that couldn't be fitted has none to show.
+pub fn details(one: Assessment) -> Text {
+  fit = one.fit else return ""
+  var lines: List<Text> = [
+    "\n{printf.replace_control_chars(one.unit)}",
+    "Fitted to {fit.recent.size} days from {fit.recent[0].date} to {fit.last_date()}",
+    "Time constant {time_constant(fit.fitted.leak)}, with a standard error of "
+      + "{(100.0 * fit.fitted.leak_error / fit.fitted.leak).to_fixed(1)}%",
+  ]
+  if fit.fitted.cooling is some(cooling) {
+    lines.push("The compressor cools by {cooling.to_fixed(1)} °C an hour")
+  }
+
+  if one.outcome is :promised(promise) {
+    lines.push(
+      "Holdover assumes a time constant of {time_constant(promise.leak)}, starting from {celsius(promise.start)}"
+    )
+  }
+
+  lines.join("\n") + "\n" + check_table(fit)
+}
+
+fn time_constant(leak: F64) -> Text { "{(1.0 / leak).to_fixed(1)} h" }
+
+fn check_table(fit: Fit) -> Text {
+  if fit.checks.is_empty() { return "" }
+  var rows: List<List<Text>> = [["Outage", "Predicted rise", "Actual rise", "Check"]]
+  for one in fit.checks {
+    rows.push([
+      period(one.first, one.last),
+      "{one.predicted_rise.to_fixed(1)} °C",
+      "{one.observed_rise.to_fixed(1)} °C",
+      verdict_words(one.verdict),
+    ])
+  }
+
+  unicode.format_table(rows, [:left, :right, :right])
+}
