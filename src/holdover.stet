@@ -5,9 +5,6 @@ import ./outages { Check, cold_limit }
 
 pub type HotRoom = Celsius where it > 8, "must be above 8, the cold limit"
 
-// A seal can fail overnight, and a two-week fit is slow to notice.
-const latest_days = 3
-
 // This allows for what the model leaves out, such as a wall that leaks more on a hotter day.
 const leak_margin = 1.1
 
@@ -32,7 +29,7 @@ pub fn estimate(recent: [Day], fitted: Model, checks: [Check], room: HotRoom) ->
 fn cautious_leak(recent: [Day], fitted: Model, checks: [Check]) -> F64 {
   routine = max(
     fitted.leak + model.standard_errors * fitted.leak_error,
-    model.mean_leak(recent.last_items(latest_days)),
+    model.mean_leak(recent.last_items(model.latest_days)),
   )
   var worst = routine
   for one in checks {

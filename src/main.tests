@@ -47,6 +47,20 @@ test "the report ranks the units, and lists refusals and faults" with scenarios 
   })
 }
 
+test "worsening insulation is flagged, even with no holdover" with scenarios {
+  with_tool(() => {
+    // The true growth between the two fortnights is 22%. The sensor's noise accounts for the rest.
+    write_file("a.csv", header + Fridge { days: 28, final_leak_factor: 1.5, outages: [] }.csv())
+    expect run_command("a.csv") == printed("""
+      No holdover promised (these may warm up sooner than any ranked unit)
+      A  no recorded outage
+
+      Insulation seems to be worsening
+      A  leaks 24% more heat than from 2026-03-01 to 2026-03-14
+      """)
+  })
+}
+
 test "the hot day can be changed, and the details show the model" with scenarios {
   with_tool(() => {
     write_file("a.csv", header + Fridge {}.csv())

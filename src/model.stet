@@ -15,6 +15,10 @@ pub const window_days = 14
 pub const min_days = 5
 const min_resting_hours = 1.0
 
+// A seal can fail overnight, which a whole fit is slow to notice. So the last few days are also
+// looked at by themselves.
+pub const latest_days = 3
+
 // How many standard errors a figure may be off by.
 pub const standard_errors = 3.0
 

@@ -10,7 +10,7 @@ import ./units { Assessment, Fit }
 
 // `ranked` is in the order that `units.rank` gave.
 pub fn summary(ranked: [Assessment], room: HotRoom) -> Text {
-  sections = [ranking(ranked, room), refusals(ranked), sensor_faults(ranked)]
+  sections = [ranking(ranked, room), refusals(ranked), worsening(ranked), sensor_faults(ranked)]
   sections.filter(text => not text.is_empty()).join("\n")
 }
 
@@ -70,6 +70,17 @@ fn refusals(ranked: [Assessment]) -> Text {
   }
 
   section("No holdover promised (these may warm up sooner than any ranked unit)", rows)
+}
+
+fn worsening(ranked: [Assessment]) -> Text {
+  var rows = List<List<Text>>()
+  for one in ranked {
+    found = one.worsening else continue
+    percent = (100.0 * (found.growth - 1.0)).to_fixed(0)
+    rows.push([one.unit, "leaks {percent}% more heat than from {found.first} to {found.last}"])
+  }
+
+  section("Insulation seems to be worsening", rows)
 }
 
 fn sensor_faults(ranked: [Assessment]) -> Text {

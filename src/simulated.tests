@@ -8,9 +8,10 @@ import ./logs { Celsius, Compressor, DoorMark, Log, Reading, Rows }
 pub data Fridge {
   unit: Text = "A",
   days: Int = 20,
-  time_constant: F64 = 40.0,      // in hours, which is 1 / leak
-  final_leak_factor: F64 = 1.0,   // the leak changes steadily, to this many times what it was
-  outage_leak_factor: F64 = 1.0,  // anything but 1 is behavior that the model doesn't have
+  time_constant: F64 = 40.0,       // in hours, which is 1 / leak
+  final_leak_factor: F64 = 1.0,    // the leak changes steadily, to this many times what it was
+  seal_fails_on_day: Int? = none,  // from this day on, the leak is doubled
+  outage_leak_factor: F64 = 1.0,   // anything but 1 is behavior that the model doesn't have
   final_cooling_factor: F64 = 1.0,
   final_room_shift: F64 = 0.0,
   outages: List<(Int, Int)> = [(10 * 24, 6)],  // the hour that each begins, and its length in hours
@@ -61,6 +62,7 @@ pub fn Fridge.rows(self) -> Rows {
     }
 
     var leak = (1.0 + (@final_leak_factor - 1.0) * progress) / @time_constant
+    if @seal_fails_on_day is some(day) and minute >= day * 1440 { leak *= 2.0 }
     if is_outage { leak *= @outage_leak_factor }
     cooling = if state == :on {
       4.0 * (1.0 + (@final_cooling_factor - 1.0) * progress)

@@ -2,6 +2,7 @@
 import time
 import ./faults { Fault }
 import ./holdover { Holdover, HotRoom }
+import ./insulation { Worsening }
 import ./local_time
 import ./logs { Log }
 import ./model { Day, Model }
@@ -33,6 +34,7 @@ pub data Assessment {
   unit: Text,
   faults: List<Fault>,
   unusable: List<Moment>,
+  worsening: Worsening?,
   fit: Fit?,
   outcome: Outcome,
 }
@@ -52,28 +54,26 @@ pub fn assess(log: Log, room: HotRoom) -> Assessment {
   screened = steps.screen(log, found)
   days = model.usable_days(screened.routine)
   recent = days.last_items(model.window_days)
-  fitted = model.fit(recent) catch e {
-    reason = refusal_of_log(log, found) else match e {
-      :too_few_days => Refusal.too_few_days
-      :erratic => Refusal.erratic
+  var fit: Fit? = none
+  outcome: Outcome = {
+    fitted = model.fit(recent)
+    checked = Fit { fitted, recent, checks: outages.check_all(screened.outage_steps, days, fitted) }
+    fit = checked
+    match refusal_of_log(log, found) else refusal_of_fit(log, checked) {
+      some(reason) => :refused(reason)
+      none => :promised(holdover.estimate(recent, fitted, checked.checks, room))
     }
-
-    return Assessment {
-      unit: log.unit,
-      faults: found,
-      unusable: log.unusable,
-      fit: none,
-      outcome: :refused(reason),
-    }
+  } catch e {
+    :refused(refusal_of_log(log, found) else refusal_of_fit_error(e))
   }
 
-  fit = Fit { fitted, recent, checks: outages.check_all(screened.outage_steps, days, fitted) }
-  outcome: Outcome = match refusal_of_log(log, found) else refusal_of_fit(log, fit) {
-    some(reason) => :refused(reason)
-    none => :promised(holdover.estimate(recent, fitted, fit.checks, room))
-  }
+  worsening = insulation.worsening(days)
+  Assessment { unit: log.unit, faults: found, unusable: log.unusable, worsening, fit, outcome }
+}
 
-  Assessment { unit: log.unit, faults: found, unusable: log.unusable, fit, outcome }
+table refusal_of_fit_error(error: model.FitError) -> Refusal {
+  :too_few_days => :too_few_days
+  :erratic      => :erratic
 }
 
 fn refusal_of_log(log: Log, found: [Fault]) -> Refusal? {

@@ -67,6 +67,12 @@ test "an outage that was better than predicted doesn't lengthen the holdover" {
   expect minutes_of(Fridge { outage_leak_factor: 0.5 }.log()) <= true_minutes(1.0 / 40.0, 35.0)
 }
 
+test "a seal that failed three days ago shortens the holdover, and is flagged" {
+  log = Fridge { days: 40, seal_fails_on_day: 37 }.log()
+  expect minutes_of(log) <= true_minutes(2.0 / 40.0, 35.0)
+  expect assess(log, 35).worsening is not none
+}
+
 test "a unit that already runs too warm has a holdover of zero" {
   var rows = Fridge {}.rows()
   for edit reading in rows.readings {

@@ -1,0 +1,36 @@
+import ./simulated { Fridge }
+import ./steps
+
+fn worsening_of(fridge: Fridge) -> Worsening? {
+  worsening(model.usable_days(steps.screen(fridge.log(), []).routine))
+}
+
+test "a growing leak is flagged" {
+  // The middles of the first and the last 14 days are at 7 and 49 days, of 56.
+  found = worsening_of(Fridge { days: 56, final_leak_factor: 1.4 }) else panic("it's worsening")
+  expect found.growth.is_near((1.0 + 0.4 * 49.0 / 56.0) / (1.0 + 0.4 * 7.0 / 56.0), 0.03)
+  expect "{found.first} {found.last}" == "2026-03-01 2026-03-14"
+}
+
+test "ten days are the fewest that can show it" {
+  expect worsening_of(Fridge { days: 10, final_leak_factor: 3.0 }) is not none
+  expect worsening_of(Fridge { days: each(0, 1, 9), final_leak_factor: 3.0 }) is none
+}
+
+test "a warmer season, a weaker compressor, an improvement or a slight drift isn't flagged" {
+  fridge = each(
+    Fridge { final_room_shift: 10.0 },
+    Fridge { final_cooling_factor: 0.4 },
+    Fridge { final_leak_factor: 0.6 },
+    Fridge { final_leak_factor: 1.1 },
+  )
+  expect worsening_of(Fridge { ..fridge, days: 56 }) is none
+}
+
+type TimeConstant = Int where 12 <= it <= 150
+type Days = Int where 10 <= it <= 45
+
+test "a steady unit isn't flagged" (time_constant: TimeConstant, days: Days, seed: u16) {
+  set_time_limit(120s)
+  expect worsening_of(Fridge { time_constant: F64(time_constant), days, seed }) is none
+}
