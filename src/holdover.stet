@@ -3,7 +3,8 @@ import ./logs { Celsius, degrees }
 import ./model { Day, Model }
 import ./outages { Check, cold_limit }
 
-pub type HotRoom = Celsius where it > 8, "must be above 8, the cold limit"
+// A room at or below the cold limit would never warm a unit past it.
+pub type HotRoom = logs.Hundredths where 9 <= it <= 70
 
 // This allows for what the model leaves out, such as a wall that leaks more on a hotter day.
 const leak_margin = 1.1
