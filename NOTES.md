@@ -16,3 +16,29 @@
 4. Holdover errs on the short side, and is rounded down to whole minutes.
 5. A stuck sensor is reported as a fault, and never passes for a fridge that stays cold.
 6. Every unit in the logs is in the report, and the one that would warm up first is ranked first.
+
+## Other rules
+- A door is open from a row that says so until a later row says that it's closed.
+- A sensor is stuck if 12 or more rows in a row give exactly one value: for 6 hours inside, 12 hours
+  for the room, 3 days for a compressor that's on or off, and 6 hours for an open door. Those
+  readings are left out. If it's still stuck when the log ends, the unit gets no holdover.
+- A door that stays closed for 30 days is reported too, but its readings are used.
+- Temperatures are read to 0.01 °C. A row with a blank value, or a temperature outside -50 to 70 °C,
+  is reported as a fault and left out, though its door still counts.
+- A repeated row counts once. Two different readings of a unit for one time, or a line that can't be
+  parsed, stop the run with no report.
+- A day is usable if it has an hour of undisturbed rest, in a room that's warmer than the inside. A
+  fit needs 5 such days, and a leak of more than three standard errors.
+- A unit gets no holdover if its log goes on for more than 7 days after its last usable day. Today's
+  date plays no part, so the ranking shows the date that each fit goes up to.
+- A door opening or a gap splits an outage into stretches, which are checked separately.
+- A prediction matches if every reading is within 0.5 °C plus 15% of the predicted rise. It only
+  supports the model if the inside rose by 1 °C, in a room that averaged 5 °C warmer than the inside.
+- Holdover starts from the second warmest of the fitted days' resting peaks, and is 0 if that's 8 °C
+  or more.
+- The routine leak is the larger of the fit plus three standard errors, and the last 3 usable days'
+  own. If an outage leaked more than the fit of its time, the routine leak is scaled up to match.
+- An old outage still limits the holdover, or withholds it. After a repair, pass only the newer logs.
+- Insulation is flagged if the last 14 usable days leak 15% more than an earlier period, or the last
+  3 leak 50% more, by over three standard errors. A short log is split in half, and needs 10 days.
+- Units with equal holdover, and those with none, are listed by name.
