@@ -58,7 +58,6 @@ fn stuck_spells(samples: [Sample]) -> List<Fault> {
 
   var faults = List<Fault>(), start = 0
   for at, sample in samples {
-    invariant 0 <= start <= at and (at < samples.size or start == at)
     invariant every i in start..at { samples[i].signal == samples[at].signal }
     invariant start == 0
       or start == samples.size

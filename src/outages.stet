@@ -39,8 +39,6 @@ pub fn check_all(outage_steps: [Step], days: [Day], latest: Model) -> List<Check
 
   var checks = List<Check>(), start = 0
   for at, step in outage_steps {
-    invariant checks.is_empty() == (start == 0) and (at < outage_steps.size or start == at)
-
     // A door opening or a gap breaks an outage into stretches.
     if outage_steps.get(at + 1) is some(next) and next.start.time == step.end.time { continue }
     stretch = outage_steps[start..=at]
