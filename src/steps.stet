@@ -54,6 +54,12 @@ fn can_trust(log: Log, found: [Fault], reading: Reading) -> Bool {
     and not found.any(fault => fault.spoils_readings() and fault.covers(reading.time))
 }
 
+// The compressor may have been in another state at such a row.
+fn has_unusable_row_between(log: Log, start: Moment, end: Moment) -> Bool {
+  next = log.unusable.partition_point(time => time <= start)
+  log.unusable.get(next) is some(time) and time < end
+}
+
 pub fn screen(log: Log, found: [Fault]) -> Screened {
   // No step has a reading that a door or a stuck sensor spoiled, or has an opening in its middle.
   claim every step in result.routine.steps { is_undisturbed(log, found, step) }
@@ -66,6 +72,7 @@ pub fn screen(log: Log, found: [Fault]) -> Screened {
     start = log.readings[at - 1]
     end = log.readings[at]
     if start.compressor != end.compressor or end.time - start.time > max_gap { continue }
+    if has_unusable_row_between(log, start.time, end.time) { continue }
     if not (can_trust(log, found, start) and can_trust(log, found, end)) { continue }
     step = Step { start, end }
     if start.compressor == :outage { outage_steps.push(step) } else { routine.push(step) }

@@ -33,6 +33,12 @@ test "an opening between two readings removes the steps around it" {
   expect starts(screen(log, []).routine.steps) == [0, 50, 60]
 }
 
+test "a step never spans an unusable row" {
+  readings = log_of(List.filled_by(4, n => (n * 10, Compressor.off))).readings
+  log = Log("A", Rows { readings, unusable: [minute(15)] })
+  expect starts(screen(log, []).routine.steps) == [0, 20]
+}
+
 test "a stuck sensor's readings are left out" {
   log = log_of(List.filled_by(8, n => (n * 10, Compressor.off)))
   fault = Fault { signal: :room(24), first: minute(20), last: minute(40), is_ongoing: false }
