@@ -24,7 +24,8 @@
   readings are left out. If it's still stuck when the log ends, the unit gets no holdover.
 - A door that stays closed for 30 days is reported too, but its readings are used.
 - Temperatures are read to 0.01 °C. A row with a blank value, or a temperature outside -50 to 70 °C,
-  is reported as a fault and counts as a gap, though its door is still read.
+  is reported as a fault and counts as a gap, though its door is still read, and its other values
+  still show whether their sensors are stuck. Such a gap neither splits nor ends a stuck spell.
 - A repeated row counts once. Two different readings of a unit for one time, or a line that can't be
   parsed, stop the run with no report.
 - A day is usable if it has an hour of undisturbed rest, in a room that's warmer than the inside. A

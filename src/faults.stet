@@ -1,5 +1,8 @@
 // Finds stuck sensors, which keep reporting exactly the same value.
-import ./logs { Celsius, Compressor, Door, Log }
+import ./logs { Celsius, Compressor, Door, Log, Row }
+
+// The sensors whose values a row may lack. Every row has the door's.
+pub type Sensor = inside | room | compressor
 
 // One sensor's value.
 pub type Signal = inside(Celsius) | room(Celsius) | compressor(Compressor) | door(Door)
@@ -86,25 +89,53 @@ fn stuck_spells(samples: [Sample]) -> List<Fault> {
   faults
 }
 
-pub fn find(log: Log) -> List<Fault> {
-  // If the inside temperature is the same for 12 readings and 6 hours, a fault covers all of them.
-  claim every last in 11..log.readings.size {
-    every first in 0..=last - 11 {
-      if log.readings[last].time - log.readings[first].time >= 6h
-          and every at in first..=last { log.readings[at].inside == log.readings[first].inside } {
-        is_reported(
-          result,
-          :inside(log.readings[first].inside),
-          log.readings[first].time,
-          log.readings[last].time,
-        )
+spec fn are_all_reported(faults: [Fault], samples: [Sample]) -> Bool {
+  every last in 0..samples.size {
+    every first in 0..last {
+      if is_stuck(samples, first, last) {
+        is_reported(faults, samples[first].signal, samples[first].time, samples[last].time)
       }
     }
   }
+}
 
-  inside = log.readings.map(r => Sample { time: r.time, signal: :inside(r.inside) })
-  room = log.readings.map(r => Sample { time: r.time, signal: :room(r.room) })
-  compressor = log.readings.map(r => Sample { time: r.time, signal: :compressor(r.compressor) })
-  door = log.door_marks.map(mark => Sample { time: mark.time, signal: :door(mark.door) })
-  stuck_spells(inside) + stuck_spells(room) + stuck_spells(compressor) + stuck_spells(door)
+// The readings and the unusable rows together, in order of time.
+fn all_rows(log: Log) -> List<Row> {
+  claim is_permutation(result, log.readings.map(reading => reading.row()) + log.unusable)
+  claim every j in 0..result.size {
+    every i in 0..j { result[i].time <= result[j].time }
+  }
+
+  var rows = log.readings.map(reading => reading.row()) + log.unusable
+  rows.sort_by(row => row.time)
+  rows
+}
+
+fn signal_in(row: Row, sensor: Sensor) -> Signal? {
+  match sensor {
+    :inside => :inside(try row.inside)
+    :room => :room(try row.room)
+    :compressor => :compressor(try row.compressor)
+  }
+}
+
+// Rows that lack this sensor's value are skipped, so that a dropout doesn't hide a stuck spell.
+fn values_of(rows: [Row], sensor: Sensor) -> List<Sample> {
+  rows.filter_map(row => Sample { time: row.time, signal: try signal_in(row, sensor) })
+}
+
+fn door_states(log: Log) -> List<Sample> {
+  log.door_marks.map(mark => Sample { time: mark.time, signal: :door(mark.door) })
+}
+
+// Each sensor is judged by all of its own values, whatever else is missing from their rows.
+pub fn find(log: Log) -> List<Fault> {
+  claim every sensor: Sensor { are_all_reported(result, values_of(all_rows(log), sensor)) }
+  claim are_all_reported(result, door_states(log))
+
+  rows = all_rows(log)
+  stuck_spells(values_of(rows, :inside))
+    + stuck_spells(values_of(rows, :room))
+    + stuck_spells(values_of(rows, :compressor))
+    + stuck_spells(door_states(log))
 }

@@ -70,3 +70,37 @@ test "a few equal readings that are far apart aren't a stuck sensor" {
   expect find(with_signal(working_rows(60), :inside(4.5), hour(10), hour(20))).is_empty()
   expect find(with_signal(working_rows(60), :inside(4.5), hour(10), hour(21))).size == 1
 }
+
+// Takes one sensor's value out of the readings whose times are picked.
+fn without(log: Log, sensor: Sensor, is_picked: fn(Moment) -> Bool) -> Log {
+  unusable = log.readings.filter(reading => is_picked(reading.time)).map(reading => match sensor {
+    :inside => Row { ..reading.row(), inside: none }
+    :room => Row { ..reading.row(), room: none }
+    :compressor => Row { ..reading.row(), compressor: none }
+  })
+
+  readings = log.readings.filter(reading => not is_picked(reading.time))
+  Log("A", Rows { readings, door_marks: log.door_marks, unusable: log.unusable + unusable })
+}
+
+test "a stuck sensor is found in rows that lack another sensor's value" {
+  (signal, lacking) = each(
+    (Signal.inside(4.5), Sensor.room),
+    (Signal.room(20), Sensor.compressor),
+    (Signal.compressor(:off), Sensor.inside),
+  )
+  log = with_signal(working_rows(), signal, hour(10), hour(82))
+  expect find(without(log, lacking, time => time >= hour(12)))
+    .has(Fault { signal, first: hour(10), last: hour(82), is_ongoing: false })
+}
+
+test "a dropout neither splits a stuck spell nor ends it" {
+  log = with_signal(working_rows(), :inside(4.5), hour(950), hour(960))
+  expect find(without(log, :inside, time => time == hour(955) or time > hour(959)))
+    == [Fault { signal: :inside(4.5), first: hour(950), last: hour(959), is_ongoing: true }]
+}
+
+test "a sensor that changes only in unusable rows isn't stuck" {
+  log = without(Log("A", working_rows()), :room, time => (time - hour(0)) / 10m % 2 == 1)
+  expect find(log).map(fault => fault.signal) == [:room(24)]
+}

@@ -2,7 +2,7 @@
 import csv
 import unicode
 import ./local_time
-import ./logs { Celsius, Compressor, Door, DoorMark, Log, Reading, Rows }
+import ./logs { Celsius, Compressor, Door, DoorMark, Log, Reading, Row, Rows }
 
 // Says what's wrong with a line.
 pub data BadLine { message: Text }
@@ -47,7 +47,7 @@ fn Fleet.add_row(edit self, row: csv.LineReader) {
   if values is (some(inside), some(room), some(compressor)) {
     rows.readings.push(Reading { time, inside, room, compressor })
   } else if not is_door_event {
-    rows.unusable.push(time)
+    rows.unusable.push(Row { time, inside: values.0, room: values.1, compressor: values.2 })
   }
 }
 

@@ -41,9 +41,17 @@ test "a door event needs no temperatures" {
 }
 
 test "a row with a missing or impossible value is no reading, but its door still counts" {
-  values = each(",25,on", "4,,on", "4,25,", "-127,25,on", "4,70.01,on", "1e300,25,on")
+  whole = Row { time: at("10:03"), inside: 4, room: 25, compressor: :on }
+  (values, kept) = each(
+    (",25,on", Row { ..whole, inside: none }),
+    ("4,,on", Row { ..whole, room: none }),
+    ("4,25,", Row { ..whole, compressor: none }),
+    ("-127,25,on", Row { ..whole, inside: none }),
+    ("4,70.01,on", Row { ..whole, room: none }),
+    ("1e300,25,on", Row { ..whole, inside: none }),
+  )
   log = read_logs(header + "A,2026-03-01 10:03,{values},open")[0]
-  expect log.readings.is_empty() and log.unusable == [at("10:03")]
+  expect log.readings.is_empty() and log.unusable == [kept]
   expect log.door_marks == [DoorMark { time: at("10:03"), door: :open }]
 }
 

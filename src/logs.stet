@@ -14,6 +14,24 @@ pub type Door = closed | open
 
 pub data Reading { time: Moment, inside: Celsius, room: Celsius, compressor: Compressor }
 
+// What the sensors gave in one row. A value that's blank or impossible is none.
+pub data Row { time: Moment, inside: Celsius?, room: Celsius?, compressor: Compressor? }
+
+pub fn Reading.row(self) -> Row {
+  Row { time: @time, inside: @inside, room: @room, compressor: @compressor }
+}
+
+// Rows for one time are ordered by their values, so that the order they were read in can't matter.
+fn Row.sort_key(self) -> (Moment, Int, Int, Int) {
+  blank = Int.min_value()
+  (
+    @time,
+    @inside?.units else blank,
+    @room?.units else blank,
+    @compressor.map(state => Int(state)) else blank,
+  )
+}
+
 // The door was seen in this state at this time.
 pub data DoorMark { time: Moment, door: Door }
 
@@ -21,14 +39,14 @@ pub data DoorMark { time: Moment, door: Door }
 pub data Rows {
   readings: List<Reading> = [],
   door_marks: List<DoorMark> = [],
-  unusable: List<Moment> = [],  // the times of rows with a missing or impossible value
+  unusable: List<Row> = [],  // these lack a value, but the others can still show a stuck sensor
 }
 
 pub type Log {
   pub readonly unit: Text,
   pub readonly readings: List<Reading>,
   pub readonly door_marks: List<DoorMark>,
-  pub readonly unusable: List<Moment>,
+  pub readonly unusable: List<Row>,
 }
   claim every j in 0..@readings.size {
     every i in 0..j { @readings[i].time <= @readings[j].time }
@@ -55,7 +73,7 @@ pub fn Log.new(unit: Str, take rows: Rows) -> Log {
 
   rows.door_marks.sort_by(mark => (mark.time, Int(mark.door)))
   rows.door_marks.dedup()
-  rows.unusable.sort()
+  rows.unusable.sort_by(row => row.sort_key())
   rows.unusable.dedup()
 
   Rows { readings, door_marks, unusable } = take rows

@@ -1,5 +1,6 @@
 // These tests run the real main on a simulated machine.
 import server/scenarios { CommandResult, run_command, start_command, write_file }
+import ./local_time
 import ./simulated { Fridge, hour, to_csv }
 
 const header = "unit,time,inside_c,room_c,compressor,door\n"
@@ -43,6 +44,37 @@ test "the report ranks the units, and lists refusals and faults" with scenarios 
       Sensor faults
       Huye    missing or impossible values in 1 row from 2026-03-02 10:01 to 2026-03-02 10:01
       Rubavu  inside sensor stuck at 6.5 °C from 2026-03-20 14:00 to 2026-03-20 23:50, and still is
+      """)
+  })
+}
+
+// A working unit's log, in which the rows from the given hour on have these temperatures.
+fn log_ending_with(first_hour: Int, inside: Str?, room: Str?) -> Text {
+  var text = copy header
+  for line in Fridge {}.csv().lines() {
+    var cells = line.split(',').map(cell => copy cell)
+    if cells[1] >= local_time.format(hour(first_hour)) and not cells[2].is_empty() {
+      if inside is some(value) { cells[2] = value }
+      if room is some(value) { cells[3] = value }
+    }
+
+    text.add("{cells.join(",")}\n")
+  }
+
+  text
+}
+
+test "an inside sensor that's stuck while the room is blank is a fault" with scenarios {
+  with_tool(() => {
+    // The last whole reading, at 23:50, happens to be 4.4 too.
+    write_file("a.csv", log_ending_with(18 * 24, inside: "4.4", room: ""))
+    expect run_command("a.csv") == printed("""
+      No holdover promised (these may warm up sooner than any ranked unit)
+      A  a sensor is still stuck
+
+      Sensor faults
+      A  inside sensor stuck at 4.4 °C from 2026-03-18 23:50 to 2026-03-20 23:50, and still is
+      A  missing or impossible values in 288 rows from 2026-03-19 00:00 to 2026-03-20 23:50
       """)
   })
 }

@@ -56,8 +56,8 @@ fn can_trust(log: Log, found: [Fault], reading: Reading) -> Bool {
 
 // The compressor may have been in another state at such a row.
 fn has_unusable_row_between(log: Log, start: Moment, end: Moment) -> Bool {
-  next = log.unusable.partition_point(time => time <= start)
-  log.unusable.get(next) is some(time) and time < end
+  next = log.unusable.partition_point(row => row.time <= start)
+  log.unusable.get(next) is some(row) and row.time < end
 }
 
 pub fn screen(log: Log, found: [Fault]) -> Screened {

@@ -35,7 +35,8 @@ test "an opening between two readings removes the steps around it" {
 
 test "a step never spans an unusable row" {
   readings = log_of(List.filled_by(4, n => (n * 10, Compressor.off))).readings
-  log = Log("A", Rows { readings, unusable: [minute(15)] })
+  row = logs.Row { time: minute(15), inside: 4, room: none, compressor: :on }
+  log = Log("A", Rows { readings, unusable: [row] })
   expect starts(screen(log, []).routine.steps) == [0, 20]
 }
 

@@ -68,7 +68,8 @@ pub fn assess(log: Log, room: HotRoom) -> Assessment {
   }
 
   worsening = insulation.worsening(days)
-  Assessment { unit: log.unit, faults: found, unusable: log.unusable, worsening, fit, outcome }
+  unusable = log.unusable.map(row => row.time)
+  Assessment { unit: log.unit, faults: found, unusable, worsening, fit, outcome }
 }
 
 table refusal_of_fit_error(error: model.FitError) -> Refusal {
