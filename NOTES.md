@@ -8,6 +8,9 @@
 - **How long is "just after" a door opening?** It's taken to be 30 minutes from the closing.
 - **What if the model fails its check?** If a unit warmed faster than predicted in any outage, it
   gets no holdover. If it stayed colder, as an ice-lined unit may, it still gets one.
+- **Is a sensor that gives nothing stuck?** A lost probe logs -127 or a blank, and either way nobody
+  can see the unit. So both count as stuck, after as long as a real value would, and for the room
+  and the compressor too.
 
 ## Rules that must always hold
 1. A reading taken while the door was open, or just after it closed, never enters the fit.
@@ -22,6 +25,8 @@
 - A sensor is stuck if 12 or more rows in a row give exactly one value: for 6 hours inside, 12 hours
   for the room, 3 days for a compressor that's on or off, and 6 hours for an open door. Those
   readings are left out. If it's still stuck when the log ends, the unit gets no holdover.
+- A sensor whose value is blank or impossible for as many rows and as long is stuck in the same way.
+  A row with all three values blank is a door event, and counts for nothing here.
 - A door that stays closed for 30 days is reported too, but its readings are used.
 - Temperatures are read to 0.01 °C. A row with a blank value, or a temperature outside -50 to 70 °C,
   is reported as a fault and counts as a gap, though its door is still read, and its other values

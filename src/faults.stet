@@ -1,11 +1,16 @@
-// Finds stuck sensors, which keep reporting exactly the same value.
+// Finds stuck sensors, which keep reporting exactly the same value, or no usable one.
 import ./logs { Celsius, Compressor, Door, Log, Row }
 
 // The sensors whose values a row may lack. Every row has the door's.
 pub type Sensor = inside | room | compressor
 
 // One sensor's value.
-pub type Signal = inside(Celsius) | room(Celsius) | compressor(Compressor) | door(Door)
+pub type Signal =
+  | inside(Celsius)
+  | room(Celsius)
+  | compressor(Compressor)
+  | door(Door)
+  | missing(Sensor)  // a blank, or an impossible value such as a lost probe's -127
 
 pub data Sample { time: Moment, signal: Signal }
 
@@ -17,9 +22,10 @@ const min_stuck_samples = 12
 
 // How long a sensor has to give this value to count as stuck.
 table stuck_after(signal: Signal) -> Duration? {
-  :inside(_)                            => 6h
-  :room(_)                              => 12h
+  :inside(_) or :missing(:inside)       => 6h
+  :room(_) or :missing(:room)           => 12h
   :compressor(:on) or :compressor(:off) => 3 * 24h
+  :missing(:compressor)                 => 3 * 24h
   :compressor(:outage)                  => none
   :door(:open)                          => 6h
   :door(:closed)                        => 30 * 24h
@@ -111,31 +117,50 @@ fn all_rows(log: Log) -> List<Row> {
   rows
 }
 
-fn signal_in(row: Row, sensor: Sensor) -> Signal? {
+fn signal_in(row: Row, sensor: Sensor) -> Signal {
   match sensor {
-    :inside => :inside(try row.inside)
-    :room => :room(try row.room)
-    :compressor => :compressor(try row.compressor)
+    :inside if row.inside is some(value) => :inside(value)
+    :room if row.room is some(value) => :room(value)
+    :compressor if row.compressor is some(state) => :compressor(state)
+    else => :missing(sensor)
   }
 }
 
-// Rows that lack this sensor's value are skipped, so that a dropout doesn't hide a stuck spell.
-fn values_of(rows: [Row], sensor: Sensor) -> List<Sample> {
-  rows.filter_map(row => Sample { time: row.time, signal: try signal_in(row, sensor) })
+fn samples_of(rows: [Row], sensor: Sensor) -> List<Sample> {
+  rows.map(row => Sample { time: row.time, signal: signal_in(row, sensor) })
+}
+
+fn without_missing(samples: [Sample]) -> List<Sample> {
+  samples.filter(sample => sample.signal is not :missing(_))
 }
 
 fn door_states(log: Log) -> List<Sample> {
   log.door_marks.map(mark => Sample { time: mark.time, signal: :door(mark.door) })
 }
 
+// A stuck value is looked for with the missing ones left out, so that a dropout can't hide it.
+fn faults_in(samples: [Sample]) -> List<Fault> {
+  proved require every j in 0..samples.size {
+    every i in 0..j { samples[i].time <= samples[j].time }
+  }
+
+  claim are_all_reported(result, without_missing(samples))
+
+  stuck_spells(without_missing(samples))
+    + stuck_spells(samples).filter(fault => fault.signal is :missing(_))
+}
+
 // Each sensor is judged by all of its own values, whatever else is missing from their rows.
 pub fn find(log: Log) -> List<Fault> {
-  claim every sensor: Sensor { are_all_reported(result, values_of(all_rows(log), sensor)) }
+  claim every sensor: Sensor {
+    are_all_reported(result, without_missing(samples_of(all_rows(log), sensor)))
+  }
+
   claim are_all_reported(result, door_states(log))
 
   rows = all_rows(log)
-  stuck_spells(values_of(rows, :inside))
-    + stuck_spells(values_of(rows, :room))
-    + stuck_spells(values_of(rows, :compressor))
+  faults_in(samples_of(rows, :inside))
+    + faults_in(samples_of(rows, :room))
+    + faults_in(samples_of(rows, :compressor))
     + stuck_spells(door_states(log))
 }

@@ -28,6 +28,7 @@ fn with_signal(take rows: Rows, signal: Signal, first: Moment, last: Moment) -> 
       :room(value) => rows.readings[at].room = value
       :compressor(state) => rows.readings[at].compressor = state
       :door(state) => rows.door_marks[at].door = state
+      :missing(_) => panic("a reading has every value")
     }
   }
 
@@ -103,4 +104,14 @@ test "a dropout neither splits a stuck spell nor ends it" {
 test "a sensor that changes only in unusable rows isn't stuck" {
   log = without(Log("A", working_rows()), :room, time => (time - hour(0)) / 10m % 2 == 1)
   expect find(log).map(fault => fault.signal) == [:room(24)]
+}
+
+test "a sensor with no usable value is stuck at its limit, and not before" {
+  (sensor, hours) = each((Sensor.inside, 6), (Sensor.room, 12), (Sensor.compressor, 72))
+  log = Log("A", working_rows())
+  first = hour(10)
+  last = hour(10 + hours)
+  expect find(without(log, sensor, time => first <= time <= last))
+    == [Fault { signal: :missing(sensor), first, last, is_ongoing: false }]
+  expect find(without(log, sensor, time => first <= time < last)).is_empty()
 }

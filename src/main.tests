@@ -74,7 +74,23 @@ test "an inside sensor that's stuck while the room is blank is a fault" with sce
 
       Sensor faults
       A  inside sensor stuck at 4.4 °C from 2026-03-18 23:50 to 2026-03-20 23:50, and still is
+      A  room sensor stuck with no usable value from 2026-03-19 00:00 to 2026-03-20 23:50, and still is
       A  missing or impossible values in 288 rows from 2026-03-19 00:00 to 2026-03-20 23:50
+      """)
+  })
+}
+
+test "a probe that's lost for the last five days is a fault, and nothing is promised"
+    with scenarios {
+  with_tool(() => {
+    write_file("a.csv", log_ending_with(15 * 24, inside: each("-127", "85", ""), room: none))
+    expect run_command("a.csv") == printed("""
+      No holdover promised (these may warm up sooner than any ranked unit)
+      A  a sensor is still stuck
+
+      Sensor faults
+      A  inside sensor stuck with no usable value from 2026-03-16 00:00 to 2026-03-20 23:50, and still is
+      A  missing or impossible values in 720 rows from 2026-03-16 00:00 to 2026-03-20 23:50
       """)
   })
 }

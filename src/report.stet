@@ -110,6 +110,7 @@ fn what_is_stuck(fault: Fault) -> Text {
     :compressor(state) => "compressor or its sensor stuck {state}"
     :door(:open) => "door or its sensor stuck open"
     :door(:closed) => "door unused or its sensor stuck closed"
+    :missing(sensor) => "{sensor} sensor stuck with no usable value"
   }
 }
 

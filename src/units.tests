@@ -140,3 +140,14 @@ test "wild readings never stop the assessment or give a negative holdover" (
   minutes = assess(Log("A", rows), room).minutes()
   expect minutes is none or (minutes is some(promised) and promised >= 0)
 }
+
+test "a unit whose probe was lost for days and came back has its holdover" {
+  var rows = Fridge {}.rows()
+  rows.unusable = rows.readings
+    .filter(reading => hour(300) <= reading.time < hour(420))
+    .map(reading => logs.Row { ..reading.row(), inside: none })
+  rows.readings.retain(reading => not (hour(300) <= reading.time < hour(420)))
+  log = Log("A", rows)
+  expect assess(log, 35).faults.map(fault => fault.signal) == [:missing(:inside)]
+  expect minutes_of(log) <= true_minutes(1.0 / 40.0, 35.0)
+}
