@@ -36,34 +36,76 @@ pub fn Fault.spoils_readings(self) -> Bool { @signal is not :door(:closed) }
 
 pub fn Fault.covers(self, time: Moment) -> Bool { @first <= time <= @last }
 
+// The limits as NOTES.md gives them. They're kept apart from `stuck_after`, which they check.
+spec fn is_long_enough(signal: Signal, spell: Duration) -> Bool {
+  match signal {
+    :inside(_) | :missing(:inside) | :door(:open) => spell >= 6h
+    :room(_) | :missing(:room) => spell >= 12h
+    :compressor(:on) | :compressor(:off) | :missing(:compressor) => spell >= 72h
+    :door(:closed) => spell >= 720h
+    :compressor(:outage) => false
+  }
+}
+
 // The samples from `first` to `last` are all the same, for long enough to count as stuck.
-pub spec fn is_stuck(samples: [Sample], first: Int, last: Int) -> Bool {
+spec fn is_stuck(samples: [Sample], first: Int, last: Int) -> Bool {
   0 <= first
     and first + 11 <= last < samples.size
     and (every at in first..=last { samples[at].signal == samples[first].signal })
-    and stuck_after(samples[first].signal) is some(limit)
-    and samples[last].time - samples[first].time >= limit
+    and is_long_enough(samples[first].signal, samples[last].time - samples[first].time)
 }
 
-spec fn is_reported(faults: [Fault], signal: Signal, first: Moment, last: Moment) -> Bool {
-  any fault in faults {
-    fault.signal == signal and fault.first <= first and last <= fault.last
+// If those samples are stuck, a fault covers them. It's ongoing if they're the sensor's last.
+spec fn is_reported_if_stuck(faults: [Fault], samples: [Sample], first: Int, last: Int) -> Bool {
+  if is_stuck(samples, first, last) {
+    any fault in faults {
+      fault.signal == samples[first].signal
+        and fault.first <= samples[first].time
+        and samples[last].time <= fault.last
+        and (fault.is_ongoing or last < samples.size - 1)
+    }
+  }
+}
+
+spec fn are_all_reported(faults: [Fault], samples: [Sample]) -> Bool {
+  every last in 0..samples.size {
+    every first in 0..last { is_reported_if_stuck(faults, samples, first, last) }
+  }
+}
+
+spec fn are_all_missing_reported(faults: [Fault], samples: [Sample]) -> Bool {
+  every last in 0..samples.size {
+    every first in 0..last {
+      if samples[first].signal is :missing(_) { is_reported_if_stuck(faults, samples, first, last) }
+    }
+  }
+}
+
+// The fault is no false alarm: these samples were stuck just as it says.
+spec fn is_real(fault: Fault, samples: [Sample]) -> Bool {
+  any last in 0..samples.size {
+    any first in 0..last {
+      is_stuck(samples, first, last)
+        and fault.signal == samples[first].signal
+        and fault.first == samples[first].time
+        and fault.last == samples[last].time
+        and fault.is_ongoing == (last == samples.size - 1)
+    }
+  }
+}
+
+spec fn is_in_order(samples: [Sample]) -> Bool {
+  every j in 0..samples.size {
+    every i in 0..j { samples[i].time <= samples[j].time }
   }
 }
 
 // Takes one sensor's samples.
 fn stuck_spells(samples: [Sample]) -> List<Fault> {
-  proved require every j in 0..samples.size {
-    every i in 0..j { samples[i].time <= samples[j].time }
-  }
+  proved require is_in_order(samples)
 
-  claim every last in 0..samples.size {
-    every first in 0..last {
-      if is_stuck(samples, first, last) {
-        is_reported(result, samples[first].signal, samples[first].time, samples[last].time)
-      }
-    }
-  }
+  claim are_all_reported(result, samples)
+  claim every fault in result { is_real(fault, samples) }
 
   var faults = List<Fault>(), start = 0
   for at, sample in samples {
@@ -72,12 +114,10 @@ fn stuck_spells(samples: [Sample]) -> List<Fault> {
       or start == samples.size
       or samples[start - 1].signal != samples[start].signal
     invariant every last in 0..start {
-      every first in 0..last {
-        if is_stuck(samples, first, last) {
-          is_reported(faults, samples[first].signal, samples[first].time, samples[last].time)
-        }
-      }
+      every first in 0..last { is_reported_if_stuck(faults, samples, first, last) }
     }
+
+    invariant every fault in faults { is_real(fault, samples) }
 
     is_ongoing = at + 1 == samples.size
     if not is_ongoing and samples[at + 1].signal == sample.signal { continue }
@@ -86,6 +126,7 @@ fn stuck_spells(samples: [Sample]) -> List<Fault> {
     if at + 1 - start >= min_stuck_samples
         and stuck_after(sample.signal) is some(limit)
         and sample.time - began >= limit {
+      prove is_stuck(samples, start, at)
       faults.push(Fault { signal: sample.signal, first: began, last: sample.time, is_ongoing })
     }
 
@@ -93,16 +134,6 @@ fn stuck_spells(samples: [Sample]) -> List<Fault> {
   }
 
   faults
-}
-
-spec fn are_all_reported(faults: [Fault], samples: [Sample]) -> Bool {
-  every last in 0..samples.size {
-    every first in 0..last {
-      if is_stuck(samples, first, last) {
-        is_reported(faults, samples[first].signal, samples[first].time, samples[last].time)
-      }
-    }
-  }
 }
 
 // The readings and the unusable rows together, in order of time.
@@ -118,6 +149,16 @@ fn all_rows(log: Log) -> List<Row> {
 }
 
 fn signal_in(row: Row, sensor: Sensor) -> Signal {
+  claim match result {
+    :inside(value) => sensor == :inside and row.inside == value
+    :room(value) => sensor == :room and row.room == value
+    :compressor(state) => sensor == :compressor and row.compressor == state
+    :missing(:inside) => sensor == :inside and row.inside is none
+    :missing(:room) => sensor == :room and row.room is none
+    :missing(:compressor) => sensor == :compressor and row.compressor is none
+    :door(_) => false
+  }
+
   match sensor {
     :inside if row.inside is some(value) => :inside(value)
     :room if row.room is some(value) => :room(value)
@@ -126,41 +167,55 @@ fn signal_in(row: Row, sensor: Sensor) -> Signal {
   }
 }
 
-fn samples_of(rows: [Row], sensor: Sensor) -> List<Sample> {
+spec fn history(rows: [Row], sensor: Sensor) -> [Sample] {
   rows.map(row => Sample { time: row.time, signal: signal_in(row, sensor) })
 }
 
-fn without_missing(samples: [Sample]) -> List<Sample> {
+spec fn values_in(samples: [Sample]) -> [Sample] {
   samples.filter(sample => sample.signal is not :missing(_))
 }
 
-fn door_states(log: Log) -> List<Sample> {
+spec fn door_history(log: Log) -> [Sample] {
   log.door_marks.map(mark => Sample { time: mark.time, signal: :door(mark.door) })
 }
 
-// A stuck value is looked for with the missing ones left out, so that a dropout can't hide it.
-fn faults_in(samples: [Sample]) -> List<Fault> {
-  proved require every j in 0..samples.size {
-    every i in 0..j { samples[i].time <= samples[j].time }
+spec fn has_every_fault_of(faults: [Fault], rows: [Row], sensor: Sensor) -> Bool {
+  are_all_reported(faults, values_in(history(rows, sensor)))
+    and are_all_missing_reported(faults, history(rows, sensor))
+}
+
+spec fn is_real_fault_of(fault: Fault, rows: [Row], sensor: Sensor) -> Bool {
+  is_real(fault, values_in(history(rows, sensor))) or is_real(fault, history(rows, sensor))
+}
+
+fn faults_of(rows: [Row], sensor: Sensor) -> List<Fault> {
+  proved require every j in 0..rows.size {
+    every i in 0..j { rows[i].time <= rows[j].time }
   }
 
-  claim are_all_reported(result, without_missing(samples))
+  claim has_every_fault_of(result, rows, sensor)
+  claim every fault in result { is_real_fault_of(fault, rows, sensor) }
 
-  stuck_spells(without_missing(samples))
+  samples = rows.map(row => Sample { time: row.time, signal: signal_in(row, sensor) })
+
+  // A stuck value is looked for with the missing ones left out, so that a dropout can't hide it.
+  stuck_spells(samples.filter(sample => sample.signal is not :missing(_)))
     + stuck_spells(samples).filter(fault => fault.signal is :missing(_))
 }
 
 // Each sensor is judged by all of its own values, whatever else is missing from their rows.
 pub fn find(log: Log) -> List<Fault> {
-  claim every sensor: Sensor {
-    are_all_reported(result, without_missing(samples_of(all_rows(log), sensor)))
+  claim every sensor: Sensor { has_every_fault_of(result, all_rows(log), sensor) }
+  claim are_all_reported(result, door_history(log))
+  claim every fault in result {
+    is_real(fault, door_history(log))
+      or any sensor: Sensor { is_real_fault_of(fault, all_rows(log), sensor) }
   }
 
-  claim are_all_reported(result, door_states(log))
-
   rows = all_rows(log)
-  faults_in(samples_of(rows, :inside))
-    + faults_in(samples_of(rows, :room))
-    + faults_in(samples_of(rows, :compressor))
-    + stuck_spells(door_states(log))
+  door = log.door_marks.map(mark => Sample { time: mark.time, signal: :door(mark.door) })
+  faults_of(rows, :inside)
+    + faults_of(rows, :room)
+    + faults_of(rows, :compressor)
+    + stuck_spells(door)
 }

@@ -18,6 +18,11 @@ pub data Reading { time: Moment, inside: Celsius, room: Celsius, compressor: Com
 pub data Row { time: Moment, inside: Celsius?, room: Celsius?, compressor: Compressor? }
 
 pub fn Reading.row(self) -> Row {
+  claim result.time == @time
+    and result.inside == @inside
+    and result.room == @room
+    and result.compressor == @compressor
+
   Row { time: @time, inside: @inside, room: @room, compressor: @compressor }
 }
 
