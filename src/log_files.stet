@@ -13,6 +13,13 @@ pub type Fleet { rows_by_unit: Map<Text, Rows> }
 pub fn Fleet.new() -> Fleet { Fleet { rows_by_unit: Map() } }
 
 pub fn Fleet.into_logs(take self) -> List<Log> {
+  // Each unit that was read gets one log, with all of its rows.
+  claim if succeeds {
+    result.size == (old @rows_by_unit).size and every unit, rows in old @rows_by_unit {
+      any log in result { log.unit == unit and log.has_exactly(rows) }
+    }
+  }
+
   var all_logs = List<Log>()
   for unit, rows in take @rows_by_unit { all_logs.push(Log(unit, rows)) }
   all_logs

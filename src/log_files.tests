@@ -82,3 +82,45 @@ test "damaged input never crashes or hangs the reader" (position: u16, new_byte:
     () => read_logs(input).size catch _ { 0 },
   )
 }
+
+// With so few values, generated lines often share a unit or a time.
+type Unit = a | b
+type Minute = Int where 0 <= it <= 9
+data Line { unit: Unit, minute: Minute, inside: Celsius?, has_others: Bool, door: Door }
+
+fn Line.clock(self) -> Text { "10:0{@minute}" }
+
+fn Line.csv(self) -> Text {
+  inside = if @inside is some(value) { "{value}" } else { "" }
+  others = if @has_others { "25,off" } else { "," }
+  "{@unit},2026-03-01 {@clock()},{inside},{others},{@door}\n"
+}
+
+fn Line.is_whole(self) -> Bool { @inside is not none and @has_others }
+
+test "every line reaches its own unit's log, whatever their order" (lines: List<Line>) {
+  text = header + lines.map(line => line.csv()).join("")
+  whole = lines.filter(line => line.is_whole())
+  if whole.any(
+    x => whole.any(y => (x.unit, x.minute) == (y.unit, y.minute) and x.inside != y.inside)
+  ) {
+    expect read_logs(text) fails logs.Conflict { .. }
+    return
+  }
+
+  found = read_logs(text)
+  expect found.size == Set.of(lines.map(line => line.unit)).size
+  for line in lines {
+    log = found.first_where(one => one.unit == line.unit.name) else panic("a unit was lost")
+    time = at(line.clock())
+    expect log.door_marks.has(DoorMark { time, door: line.door })
+    if line.is_whole() {
+      expect log.readings.any(reading => reading.time == time and reading.inside == line.inside)
+    } else if line.inside is not none or line.has_others {
+      expect log.unusable.any(row => row.time == time and row.inside == line.inside)
+    }
+  }
+
+  backward = read_logs(header + (lines + lines).reversed().map(line => line.csv()).join(""))
+  expect found.all(log => backward.has(log))
+}

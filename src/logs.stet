@@ -54,11 +54,24 @@ pub type Log {
   pub readonly unusable: List<Row>,
 }
   claim every j in 0..@readings.size {
-    every i in 0..j { @readings[i].time <= @readings[j].time }
+    every i in 0..j { @readings[i].time < @readings[j].time }
   }
   claim every j in 0..@door_marks.size {
     every i in 0..j { @door_marks[i].time <= @door_marks[j].time }
   }
+  claim every j in 0..@unusable.size {
+    every i in 0..j { @unusable[i].time <= @unusable[j].time }
+  }
+
+// The log has every one of these rows, and no others.
+pub spec fn Log.has_exactly(self, rows: Rows) -> Bool {
+  (every reading in rows.readings { @readings.has(reading) })
+    and (every reading in @readings { rows.readings.has(reading) })
+    and (every mark in rows.door_marks { @door_marks.has(mark) })
+    and (every mark in @door_marks { rows.door_marks.has(mark) })
+    and (every row in rows.unusable { @unusable.has(row) })
+    and (every row in @unusable { rows.unusable.has(row) })
+}
 
 // A unit has two different readings for one time.
 pub data Conflict { unit: Text, time: Moment }
@@ -69,11 +82,30 @@ pub fn Conflict.message(self) -> Text {
 
 // Puts the rows in order. Exports often overlap, so a repeated row counts once.
 pub fn Log.new(unit: Str, take rows: Rows) -> Log {
+  claim if succeeds { result.unit == unit and result.has_exactly(old rows) }
+  claim fails == any one in (old rows).readings {
+    any other in (old rows).readings { one.time == other.time and one != other }
+  }
+
   rows.readings.sort_by(reading => reading.time)
   rows.readings.dedup()
+  prove every reading in (old rows).readings { rows.readings.has(reading) }
+  prove every reading in rows.readings { (old rows).readings.has(reading) }
   for at in 1..rows.readings.size {
     time = rows.readings[at].time
     if time == rows.readings[at - 1].time { fail Conflict { unit, time } }
+  }
+
+  prove every j in 0..rows.readings.size {
+    every i in 0..j { rows.readings[i].time < rows.readings[j].time }
+  }
+
+  prove every one in rows.readings {
+    every other in rows.readings { one.time != other.time or one == other }
+  }
+
+  prove every one in (old rows).readings {
+    every other in (old rows).readings { one.time != other.time or one == other }
   }
 
   rows.door_marks.sort_by(mark => (mark.time, Int(mark.door)))
