@@ -47,6 +47,47 @@ spec fn is_undisturbed(log: Log, found: [Fault], step: Step) -> Bool {
     }
 }
 
+// The readings at `at - 1` and `at` may be joined into a step.
+spec fn is_joinable(log: Log, found: [Fault], at: Int) -> Bool {
+  if not (1 <= at < log.readings.size) { return false }
+  start = log.readings[at - 1]
+  end = log.readings[at]
+  start.compressor == end.compressor
+    and end.time - start.time <= 30m
+    and (every row in log.unusable { row.time <= start.time or row.time >= end.time })
+    and is_trustworthy(log, found, start)
+    and is_trustworthy(log, found, end)
+}
+
+spec fn Step.joins(self, log: Log, at: Int) -> Bool {
+  1 <= at < log.readings.size and @start == log.readings[at - 1] and @end == log.readings[at]
+}
+
+spec fn are_from_log(some_steps: [Step], log: Log, found: [Fault]) -> Bool {
+  every step in some_steps {
+    any at in 1..log.readings.size { step.joins(log, at) and is_joinable(log, found, at) }
+  }
+}
+
+// No joinable pair among the first `count` readings is left out, or put in the wrong list.
+spec fn are_all_kept(
+  routine: [Step],
+  outage_steps: [Step],
+  log: Log,
+  found: [Fault],
+  count: Int,
+) -> Bool {
+  every at in 1..count {
+    if is_joinable(log, found, at) {
+      if log.readings[at].compressor == :outage {
+        any step in outage_steps { step.joins(log, at) }
+      } else {
+        any step in routine { step.joins(log, at) }
+      }
+    }
+  }
+}
+
 fn can_trust(log: Log, found: [Fault], reading: Reading) -> Bool {
   claim result == is_trustworthy(log, found, reading)
 
@@ -56,6 +97,8 @@ fn can_trust(log: Log, found: [Fault], reading: Reading) -> Bool {
 
 // The compressor may have been in another state at such a row.
 fn has_unusable_row_between(log: Log, start: Moment, end: Moment) -> Bool {
+  claim result == any row in log.unusable { start < row.time < end }
+
   next = log.unusable.partition_point(row => row.time <= start)
   log.unusable.get(next) is some(row) and row.time < end
 }
@@ -67,8 +110,17 @@ pub fn screen(log: Log, found: [Fault]) -> Screened {
   claim result.outage_steps.is_empty()
     or any reading in log.readings { reading.compressor == :outage }
 
+  // Every step is two neighboring readings of the log, and every good pair is a step.
+  claim are_from_log(result.routine.steps, log, found)
+  claim are_from_log(result.outage_steps, log, found)
+  claim every step in result.outage_steps { step.start.compressor == :outage }
+  claim are_all_kept(result.routine.steps, result.outage_steps, log, found, log.readings.size)
+
   var routine = List<Step>(), outage_steps = List<Step>()
   for at in 1..log.readings.size {
+    invariant are_from_log(routine, log, found) and are_from_log(outage_steps, log, found)
+    invariant are_all_kept(routine, outage_steps, log, found, at)
+
     start = log.readings[at - 1]
     end = log.readings[at]
     if start.compressor != end.compressor or end.time - start.time > max_gap { continue }
