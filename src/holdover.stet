@@ -9,31 +9,92 @@ pub type HotRoom = logs.Hundredths where 9 <= it <= 70
 // This allows for what the model leaves out, such as a wall that leaks more on a hotter day.
 const leak_margin = 1.1
 
-// `start` and `leak` are the cautious figures that `minutes` was worked out from.
-pub data Holdover { minutes: Int, start: Celsius, leak: F64 }
+// How long the model takes to warm from `start` to 8 °C, with nothing rounded to a minute.
+spec fn exact_minutes(start: Celsius, room: HotRoom, leak: F64) -> F64 {
+  from = F64(start.units) / 100.0
+  toward = F64(room.units) / 100.0
+  if from >= 8.0 { 0.0 } else { 60.0 * ((toward - from) / (toward - 8.0)).ln() / leak }
+}
+
+// `start`, `room` and `leak` are the cautious figures that `minutes` was worked out from.
+pub type Holdover {
+  pub readonly minutes: Int,
+  pub readonly start: Celsius,
+  pub readonly room: HotRoom,
+  pub readonly leak: F64,
+}
+  claim F64(@minutes) == exact_minutes(@start, @room, @leak).floor()
+  claim 0 <= @minutes and F64(@minutes) <= exact_minutes(@start, @room, @leak)
+
+pub spec fn is_second_warmest(start: Celsius, recent: [Day]) -> Bool {
+  recent.count(day => day.peak > start) <= 1 and recent.count(day => day.peak >= start) >= 2
+}
+
+// The leak is at least 10% above what the fit, the last 3 days and each outage point to.
+pub spec fn is_cautious(leak: F64, recent: [Day], fitted: Model, checks: [Check]) -> Bool {
+  not (leak < (fitted.leak + 3.0 * fitted.leak_error) * 1.1)
+    and not (leak < model.mean_leak(recent.last_items(3)) * 1.1)
+    and every one in checks {
+      if one.observed_leak is some(observed) { not (leak < observed * 1.1) }
+    }
+}
 
 // `fitted` is the model of `recent`.
 pub fn estimate(recent: [Day], fitted: Model, checks: [Check], room: HotRoom) -> Holdover {
   require recent.size >= model.min_days
 
-  // The power may fail at the top of a cycle. The warmest day is left out, as it may be a glitch.
-  start = recent.map(day => day.peak).sorted()[recent.size - 2]
+  claim result.room == room
+  claim is_second_warmest(result.start, recent)
+  claim is_cautious(result.leak, recent, fitted, checks)
+
+  start = cautious_start(recent)
   leak = cautious_leak(recent, fitted, checks)
   Holdover {
     minutes: whole_minutes(minutes_to_limit(degrees(start), degrees(room), leak)),
     start,
+    room,
     leak,
   }
 }
 
+// The power may fail at the top of a cycle. The warmest day is left out, as it may be a glitch.
+fn cautious_start(recent: [Day]) -> Celsius {
+  require recent.size >= 2
+
+  claim is_second_warmest(result, recent)
+
+  peaks = recent.map(day => day.peak).sorted()
+  start = peaks[recent.size - 2]
+  spec cooler = peaks[..recent.size - 2]
+  spec top = peaks[recent.size - 2..]
+  prove peaks == cooler + top
+  prove cooler.count(peak => peak > start) == 0
+  prove top.count(peak => peak > start) <= 1
+  prove top.count(peak => peak >= start) == 2
+  prove peaks.count(peak => peak > start) <= 1
+  prove peaks.count(peak => peak >= start) >= 2
+  prove recent.map(day => day.peak).count(peak => peak > start) <= 1
+  prove recent.map(day => day.peak).count(peak => peak >= start) >= 2
+  start
+}
+
 // The worst leak that the routine days or any outage point to, plus a margin.
 fn cautious_leak(recent: [Day], fitted: Model, checks: [Check]) -> F64 {
+  require not recent.is_empty()
+
+  claim is_cautious(result, recent, fitted, checks)
+
   routine = max(
     fitted.leak + model.standard_errors * fitted.leak_error,
     model.mean_leak(recent.last_items(model.latest_days)),
   )
   var worst = routine
-  for one in checks {
+  for at, one in checks {
+    invariant worst.is_nan() or worst >= routine
+    invariant every earlier in checks[..at] {
+      if earlier.observed_leak is some(leak) { worst.is_nan() or worst >= leak }
+    }
+
     observed = one.observed_leak else continue
 
     // If the fit was too hopeful then, it may be too hopeful now by the same factor.

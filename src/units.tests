@@ -63,6 +63,17 @@ test "an outage that was a little worse than predicted shortens the holdover" {
   expect promised <= true_minutes(1.25 / 40.0, 35.0)
 }
 
+test "an old outage that was worse than predicted counts against a leak that has since grown" {
+  fridge = Fridge {
+    days: 60,
+    final_leak_factor: 2.0,
+    outage_leak_factor: 1.25,
+    outages: [(168, 6)],
+  }
+
+  expect minutes_of(fridge.log()) <= true_minutes(2.0 * 1.25 / 40.0, 35.0)
+}
+
 test "an outage that was better than predicted doesn't lengthen the holdover" {
   expect minutes_of(Fridge { outage_leak_factor: 0.5 }.log()) <= true_minutes(1.0 / 40.0, 35.0)
 }

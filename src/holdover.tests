@@ -1,0 +1,19 @@
+type TimeConstant = Int where 2 <= it <= 300
+
+// The claims share the formula for the minutes with the code. This puts them back into the heat
+// flow equation, which has no logarithm.
+test "the inside is still cold when the holdover ends, and too warm a minute later" (
+  start: Celsius,
+  room: HotRoom,
+  time_constant: TimeConstant,
+) {
+  fitted = Model { leak: 1.0 / F64(time_constant), leak_error: 0.0, cooling: none }
+  minutes = whole_minutes(minutes_to_limit(degrees(start), degrees(room), fitted.leak))
+  if start >= 8 {
+    expect minutes == 0
+    return
+  }
+
+  expect fitted.warmed(degrees(start), degrees(room), F64(minutes) / 60.0) <= 8.0
+  expect fitted.warmed(degrees(start), degrees(room), F64(minutes + 1) / 60.0) > 8.0
+}
