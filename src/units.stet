@@ -39,15 +39,64 @@ pub data Assessment {
   outcome: Outcome,
 }
 
+spec fn has_outage(log: Log) -> Bool {
+  any reading in log.readings { reading.compressor == :outage }
+}
+
+spec fn is_still_stuck(found: [Fault]) -> Bool {
+  any fault in found { fault.is_ongoing and fault.signal is not :door(:closed) }
+}
+
+spec fn Fit.is_contradicted(self) -> Bool {
+  any one in @checks { one.verdict == :warmed_faster }
+}
+
+spec fn Fit.is_supported(self) -> Bool {
+  any one in @checks { one.verdict is :matched | :stayed_colder }
+}
+
+spec fn Fit.is_out_of_date(self, log: Log) -> Bool {
+  log.door_marks.last() is some(last_row)
+    and @recent.last() is some(last_day)
+    and time.days_between(last_day.date, local_time.date(last_row.time)) > 7
+}
+
+// A holdover meets every condition, and a refusal's reason is true.
+spec fn Assessment.is_justified(self, log: Log, room: HotRoom) -> Bool {
+  match @outcome {
+    :promised(promise) => has_outage(log)
+      and not is_still_stuck(@faults)
+      and @fit is some(fit)
+      and fit.is_supported()
+      and not fit.is_contradicted()
+      and not fit.is_out_of_date(log)
+      and promise.room == room
+      and holdover.is_second_warmest(promise.start, fit.recent)
+      and holdover.is_cautious(promise.leak, fit.recent, fit.fitted, fit.checks)
+    :refused(:stuck_sensor) => is_still_stuck(@faults)
+    :refused(:no_outage) => not has_outage(log)
+    :refused(:too_few_days | :erratic) => @fit is none
+    :refused(:out_of_date) => @fit is some(fit) and fit.is_out_of_date(log)
+    :refused(:warmed_faster) => @fit is some(fit) and fit.is_contradicted()
+    :refused(:unconfirmed) => @fit is some(fit) and not fit.is_supported()
+  }
+}
+
 pub fn assess(log: Log, room: HotRoom) -> Assessment {
   claim result.unit == log.unit
   claim result.faults == faults.find(log)
-  claim if result.outcome is :promised(_) {
-    (any reading in log.readings { reading.compressor == :outage })
-      and (every fault in result.faults { not fault.is_ongoing or fault.signal is :door(:closed) })
-      and result.fit is some(fit)
-      and (every one in fit.checks { one.verdict != :warmed_faster })
-      and any one in fit.checks { one.verdict is :matched | :stayed_colder }
+  claim result.is_justified(log, room)
+
+  // The fit, its checks and the insulation flag see only what passed the screen, which was given
+  // the faults that are reported. Of that, only the checks see the outages.
+  spec passed = steps.screen(log, faults.find(log))
+  spec usable = model.usable_days(passed.routine)
+  claim identical(result.worsening, insulation.worsening(usable))
+  claim (result.fit is not none) == (model.fit(usable.last_items(14)) returns _)
+  claim if result.fit is some(fit) {
+    identical(fit.recent, usable.last_items(14))
+      and identical(fit.fitted, model.fit(fit.recent))
+      and identical(fit.checks, outages.check_all(passed.outage_steps, usable, fit.fitted))
   }
 
   found = faults.find(log)
@@ -99,6 +148,14 @@ pub fn Assessment.minutes(self) -> Int? {
 
 // Returns the shortest holdover first, and the units that have none last. Ties go by name.
 pub fn rank(all_logs: [Log], room: HotRoom) -> List<Assessment> {
+  // The entries are the units' own assessments, each once, and so they keep its rules.
+  claim is_permutation(result, all_logs.map(log => assess(log, room)))
+  claim every one in result {
+    any log in all_logs {
+      one.unit == log.unit and one.faults == faults.find(log) and one.is_justified(log, room)
+    }
+  }
+
   claim result.size == all_logs.size
   claim every log in all_logs {
     any one in result { one.unit == log.unit }
