@@ -8,6 +8,9 @@
 - **How long is "just after" a door opening?** It's taken to be 30 minutes from the closing.
 - **What if the model fails its check?** If a unit warmed faster than predicted in any outage, it
   gets no holdover. If it stayed colder, as an ice-lined unit may, it still gets one.
+- **How soon must a failed seal count?** It takes 3 usable days, and until then the holdover can be
+  too long, which breaks rule 4 (README.md has figures). Judging by the last day alone would cut
+  that to one, but one day's noise would then shorten holdovers and reorder the ranking.
 - **Is a sensor that gives nothing stuck?** A lost probe logs -127 or a blank, and either way nobody
   can see the unit. So both count as stuck, after as long as a real value would, and for the room
   and the compressor too.

@@ -84,6 +84,35 @@ test "a seal that failed three days ago shortens the holdover, and is flagged" {
   expect assess(log, 35).worsening is not none
 }
 
+type DaysAgo = Int where 3 <= it <= 14
+
+test "a seal that failed three or more days ago is allowed for" (
+  time_constant: TimeConstant,
+  days_ago: DaysAgo,
+  room: Room,
+  seed: u16,
+) {
+  set_time_limit(120s)
+  fridge = Fridge {
+    days: 24,
+    time_constant: F64(time_constant),
+    seal_fails_on_day: 24 - days_ago,
+    outages: [(24, 30)],
+    seed,
+  }
+
+  promised = minutes_of(fridge.log(), logs.Hundredths.units(room * 100))
+  expect promised <= true_minutes(2.0 / fridge.time_constant, F64(room))
+}
+
+// This is where the caution stops. If these figures change, so must README.md's.
+test "a seal that failed in the last two days is only partly allowed for" {
+  promised =
+    [1, 2, 3].map(days_ago => minutes_of(Fridge { seal_fails_on_day: 20 - days_ago }.log()))
+  expect true_minutes(2.0 / 40.0, 35.0) == 106
+  expect promised == [140, 110, 94]
+}
+
 test "a unit that already runs too warm has a holdover of zero" {
   var rows = Fridge {}.rows()
   for edit reading in rows.readings {
