@@ -32,13 +32,29 @@ pub data Check {
 
 pub fn Check.supports_model(self) -> Bool { @verdict is :matched | :stayed_colder }
 
+spec fn is_checked_at(checks: [Check], outage_steps: [Step], at: Int) -> Bool {
+  step = outage_steps.get(at) else return true
+  is_first = not (outage_steps.get(at - 1) is some(before) and before.end.time == step.start.time)
+  is_last = not (outage_steps.get(at + 1) is some(after) and after.start.time == step.end.time)
+  (not is_first or any one in checks { one.first == step.start.time })
+    and (not is_last or any one in checks { one.last == step.end.time })
+}
+
 // Insulation changes, so each outage is predicted by a fit to the routine days around it. If those
 // can't be fitted, `latest` predicts it, so that no outage goes unchecked.
 pub fn check_all(outage_steps: [Step], days: [Day], latest: Model) -> List<Check> {
   claim result.is_empty() == outage_steps.is_empty()
 
+  // No stretch goes unchecked: wherever one begins or ends, so does a check.
+  claim every at in 0..outage_steps.size { is_checked_at(result, outage_steps, at) }
+
   var checks = List<Check>(), start = 0
   for at, step in outage_steps {
+    invariant every done in 0..start { is_checked_at(checks, outage_steps, done) }
+    invariant every i in start..at {
+      i + 1 < outage_steps.size and outage_steps[i + 1].start.time == outage_steps[i].end.time
+    }
+
     // A door opening or a gap breaks an outage into stretches.
     if outage_steps.get(at + 1) is some(next) and next.start.time == step.end.time { continue }
     stretch = outage_steps[start..=at]

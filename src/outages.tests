@@ -1,4 +1,4 @@
-import ./logs { DoorMark, Log }
+import ./logs { Celsius, DoorMark, Log, Reading, Rows }
 import ./simulated { Fridge, hour }
 
 fn check_log(log: Log) -> List<Check> {
@@ -43,4 +43,38 @@ test "each outage is judged by the insulation of its own time" {
   }
 
   expect verdicts(fridge) == [:matched, :matched, :matched]
+}
+
+// An outage with these inside readings, half an hour apart. There are no routine days to fit, so
+// it's predicted by a model with the given leak.
+fn check_readings(insides: [Celsius], room: Celsius, leak: F64) -> Check {
+  readings = List.filled_by(insides.size, n => Reading {
+    time: hour(0) + n * 30m,
+    inside: insides[n],
+    room,
+    compressor: :outage,
+  })
+
+  outage_steps = steps.screen(Log("A", Rows { readings }), []).outage_steps
+  [only] = check_all(outage_steps, [], Model { leak, leak_error: 0.0, cooling: none })
+    else panic("there's one stretch")
+  only
+}
+
+test "a prediction may be off by 0.5 °C plus 15% of its rise" {
+  // From 4 °C in a room at 24, this leak predicts 7.625, give or take 1.044.
+  (inside, verdict): (Celsius, Verdict) =
+    each((6.58, :stayed_colder), (6.59, :matched), (8.66, :matched), (8.67, :warmed_faster))
+  expect check_readings([4, inside], 24, 0.4).verdict == verdict
+}
+
+test "one reading that's too warm fails the check, whatever the others show" {
+  expect check_readings([4, 6, each(4, 5)], 24, 0.05).verdict == :warmed_faster
+  expect check_readings([4, 4, 20], 24, 0.4).verdict == :warmed_faster
+}
+
+test "support takes a rise of 1 °C, in a room that's 5 °C warmer" {
+  expect check_readings([4, 5], 9.5, 0.4).verdict == :matched
+  expect check_readings([4, 4.99], 24, 0.1).verdict == :inconclusive
+  expect check_readings([4, 5], 9.49, 0.4).verdict == :inconclusive
 }
