@@ -1,0 +1,66 @@
+import ./faults { Signal }
+import ./simulated { Fridge, hour }
+import ./units { Refusal }
+
+fn refused(unit: Str, reason: Refusal, take found: List<Fault>) -> Assessment {
+  Assessment {
+    unit,
+    faults: found,
+    unusable: [],
+    worsening: none,
+    fit: none,
+    outcome: :refused(reason),
+  }
+}
+
+// The report's lines, with the padding between columns taken out.
+fn lines_of(ranked: [Assessment]) -> List<Text> {
+  summary(ranked, 35).lines().map(line => line.words().list().join(" "))
+}
+
+test "each kind of fault is put into words, whether or not it has ended" {
+  (signal, words) = each(
+    (Signal.inside(4.4), "inside sensor stuck at 4.4 °C"),
+    (Signal.room(24), "room sensor stuck at 24 °C"),
+    (Signal.compressor(:on), "compressor or its sensor stuck on"),
+    (Signal.door(:open), "door or its sensor stuck open"),
+    (Signal.door(:closed), "door unused or its sensor stuck closed"),
+    (Signal.missing(:compressor), "compressor sensor stuck with no usable value"),
+  )
+  ended = Fault { signal, first: hour(0), last: hour(9), is_ongoing: false }
+  ongoing = Fault { signal, first: hour(10), last: hour(20), is_ongoing: true }
+  expect lines_of([refused("A", :no_outage, [ended, ongoing])]).last_items(3) == [
+    "Sensor faults",
+    "A {words} from 2026-03-01 00:00 to 2026-03-01 09:00",
+    "A {words} from 2026-03-01 10:00 to 2026-03-01 20:00, and still is",
+  ]
+}
+
+test "a unit with no holdover is listed with its reason, and never ranked" {
+  reason = each(Refusal.all)
+  expect lines_of([refused("A", reason, [])]) == [
+    "No holdover promised (these may warm up sooner than any ranked unit)",
+    "A {reason.message}",
+  ]
+  expect details(refused("A", reason, [])) == ""
+}
+
+test "a unit that has a holdover still has its past faults listed" {
+  var rows = Fridge {}.rows()
+  for edit reading in rows.readings {
+    if hour(24) <= reading.time <= hour(48) { reading.room = 30 }
+  }
+
+  lines = lines_of(units.rank([logs.Log("A", rows)], 35))
+  expect lines[2].starts_with("1 A ")
+  expect lines[3..] == [
+    "",
+    "Sensor faults",
+    "A room sensor stuck at 30 °C from 2026-03-02 00:00 to 2026-03-03 00:00",
+  ]
+}
+
+test "the details give a check that failed its own verdict" {
+  (outage_leak_factor, words) = each((1.6, "warmed faster"), (0.5, "stayed colder"))
+  expect details(units.assess(Fridge { outage_leak_factor }.log(), 35)).ends_with("  {words}\n")
+}
