@@ -1,4 +1,5 @@
-import ./simulated { Fridge }
+import ./logs { Celsius }
+import ./simulated { Fridge, daily_rests }
 import ./steps
 
 fn worsening_of(fridge: Fridge) -> Worsening? {
@@ -33,4 +34,29 @@ type Days = Int where 10 <= it <= 45
 test "a steady unit isn't flagged" (time_constant: TimeConstant, days: Days, seed: u16) {
   set_time_limit(120s)
   expect worsening_of(Fridge { time_constant: F64(time_constant), days, seed }) is none
+}
+
+// Each spell is a number of days, and how much the inside warms on each of them.
+fn worsening_in(spells: [(Int, Celsius)]) -> Worsening? {
+  rises = spells.flat_map(((count, rise)) => List.filled(count, rise))
+  worsening(model.usable_days(steps.screen(daily_rests(rises), []).routine))
+}
+
+test "the flag takes 15% over 14 days, or 50% over 3" {
+  expect worsening_in([(14, 1), (14, 1.14)]) is none
+  expect worsening_in([(14, 1), (14, 1.16)]) is not none
+  expect worsening_in([(25, 1), (3, 1.49)]) is none
+  expect worsening_in([(25, 1), (3, 1.51)]) is not none
+}
+
+test "growth that's within three standard errors isn't flagged" {
+  // The first fortnight's standard error is a rise of 0.139.
+  expect worsening_in([(7, 0.5), (7, 1.5), (14, 1.41)]) is none
+  expect worsening_in([(7, 0.5), (7, 1.5), (14, 1.42)]) is not none
+}
+
+test "a unit that was repaired is judged against its repaired state" {
+  found = worsening_in([(14, 2), (14, 1), (14, 1.3)]) else panic("it's worsening")
+  expect found.growth.is_near(1.3, 1e-9)
+  expect "{found.first} {found.last}" == "2026-03-15 2026-03-28"
 }

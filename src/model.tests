@@ -1,5 +1,5 @@
-import ./logs { Log }
-import ./simulated { Fridge, hour }
+import ./logs { Celsius, Log }
+import ./simulated { Fridge, daily_rests, hour }
 
 fn fit_log(log: Log) -> Model { fit(usable_days(steps.screen(log, []).routine)) }
 
@@ -40,4 +40,23 @@ test "a unit that doesn't warm while it rests has no model" {
 test "in one time constant, the inside closes 63% of its gap to the room" {
   expect Model { leak: 0.1, leak_error: 0.0, cooling: none }.warmed(5.0, 25.0, 10.0)
     .is_near(17.642, 0.001)
+}
+
+test "a usable day takes an hour of rest, in a room that's warmer than the inside" {
+  (length, gap, count): (Duration, Celsius, Int) =
+    each((1h, 0.01, 1), (59m, 20, 0), (1h, 0, 0), (1h, -1, 0))
+  expect usable_days(steps.screen(daily_rests([1], length, gap), []).routine).size == count
+}
+
+test "the leak and its standard error are the mean's, worked out by hand" {
+  fitted = fit_log(daily_rests([1, 2, 3, 4, 5]))
+  expect fitted.leak.is_near(3.0 / 20.0, 1e-9)
+  expect fitted.leak_error.is_near(0.5.sqrt() / 20.0, 1e-9)
+  expect fitted.cooling is none
+}
+
+test "a fit needs a leak of more than three standard errors" {
+  // One standard error is a rise of 0.707.
+  expect fit_log(daily_rests([0.13, 1.13, 2.13, 3.13, 4.13])) succeeds
+  expect fit_log(daily_rests([0.12, 1.12, 2.12, 3.12, 4.12])) fails :erratic
 }

@@ -94,3 +94,18 @@ pub fn to_csv(unit: Str, rows: Rows) -> Text {
 }
 
 pub fn Fridge.csv(self) -> Text { to_csv(@unit, @rows()) }
+
+// A log with no noise, and one rest a day, in which the inside warms by that day's rise. The room
+// stays `gap` above the inside, so by default the day's leak is its rise / 20.
+pub fn daily_rests(rises: [Celsius], length: Duration = 1h, gap: Celsius = 20) -> Log {
+  var rows = Rows {}
+  for day, rise in rises {
+    for half in 0..=2 {
+      inside: Celsius = if half == 2 { 4 + rise } else { 4 }
+      time = hour(24 * day) + length * half / 2
+      rows.readings.push(Reading { time, inside, room: inside + gap, compressor: :off })
+    }
+  }
+
+  Log("A", rows)
+}
