@@ -65,14 +65,10 @@ fn cautious_start(recent: [Day]) -> Celsius {
 
   peaks = recent.map(day => day.peak).sorted()
   start = peaks[recent.size - 2]
+
+  // None of the peaks before it is warmer, and sorting changes no count.
   spec cooler = peaks[..recent.size - 2]
-  spec top = peaks[recent.size - 2..]
-  prove peaks == cooler + top
   prove cooler.count(peak => peak > start) == 0
-  prove top.count(peak => peak > start) <= 1
-  prove top.count(peak => peak >= start) == 2
-  prove peaks.count(peak => peak > start) <= 1
-  prove peaks.count(peak => peak >= start) >= 2
   prove recent.map(day => day.peak).count(peak => peak > start) <= 1
   prove recent.map(day => day.peak).count(peak => peak >= start) >= 2
   start

@@ -100,14 +100,6 @@ pub fn Log.new(unit: Str, take rows: Rows) -> Log {
     every i in 0..j { rows.readings[i].time < rows.readings[j].time }
   }
 
-  prove every one in rows.readings {
-    every other in rows.readings { one.time != other.time or one == other }
-  }
-
-  prove every one in (old rows).readings {
-    every other in (old rows).readings { one.time != other.time or one == other }
-  }
-
   rows.door_marks.sort_by(mark => (mark.time, Int(mark.door)))
   rows.door_marks.dedup()
   rows.unusable.sort_by(row => row.sort_key())

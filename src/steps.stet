@@ -118,6 +118,7 @@ pub fn screen(log: Log, found: [Fault]) -> Screened {
 
   var routine = List<Step>(), outage_steps = List<Step>()
   for at in 1..log.readings.size {
+    // The two lists hold just the joinable pairs among the readings before `at`.
     invariant are_from_log(routine, log, found) and are_from_log(outage_steps, log, found)
     invariant are_all_kept(routine, outage_steps, log, found, at)
 
