@@ -15,6 +15,8 @@ pub data Fridge {
   final_cooling_factor: F64 = 1.0,
   final_room_shift: F64 = 0.0,
   outages: List<(Int, Int)> = [(10 * 24, 6)],  // the hour that each begins, and its length in hours
+  // how long the compressor waits after an outage, as behind a stabilizer
+  restart_minutes: Int = 0,
   seed: Int = 1,
 }
 
@@ -31,6 +33,7 @@ fn sense(truth: F64, edit rng: random.Rng) -> Celsius {
 // The thermostat keeps the inside between 3.5 and 5.5 °C. The door is opened three times a day.
 pub fn Fridge.rows(self) -> Rows {
   var rng = random.new(@seed), rows = Rows {}, inside = 4.5, warm_air = 0.0, state = Compressor.off
+  var wait = 0
   start = hour(0)
   for minute in 0..@days * 1440 {
     time = start + minute * 1m
@@ -39,6 +42,10 @@ pub fn Fridge.rows(self) -> Rows {
     is_outage = @outages.any(((first, hours)) => first <= minute / 60 < first + hours)
     if is_outage {
       state = :outage
+      wait = @restart_minutes
+    } else if wait > 0 {
+      state = :off
+      wait -= 1
     } else if inside >= 5.5 {
       state = :on
     } else if inside <= 3.5 or state == :outage {

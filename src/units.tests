@@ -123,6 +123,15 @@ test "a unit that already runs too warm has a holdover of zero" {
   expect minutes_of(Log("A", rows)) == 0
 }
 
+test "a compressor that waits to restart after an outage doesn't put a good unit first" {
+  outages: List<(Int, Int)> = [(10 * 24, 24), (15 * 24, 24)]
+  fridges = [
+    Fridge { unit: "good", time_constant: 80.0, outages, restart_minutes: 12 },
+    Fridge { unit: "leaky", time_constant: 20.0 },
+  ]
+  expect rank(fridges.map(fridge => fridge.log()), 35).map(one => one.unit) == ["leaky", "good"]
+}
+
 test "each reason for promising nothing" {
   (fridge, reason) = each(
     (Fridge { outages: [] }, Refusal.no_outage),
