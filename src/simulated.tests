@@ -12,6 +12,7 @@ pub data Fridge {
   final_leak_factor: F64 = 1.0,    // the leak changes steadily, to this many times what it was
   seal_fails_on_day: Int? = none,  // from this day on, the leak is doubled
   outage_leak_factor: F64 = 1.0,   // anything but 1 is behavior that the model doesn't have
+  cooling: F64 = 4.0,              // in °C per hour
   final_cooling_factor: F64 = 1.0,
   final_room_shift: F64 = 0.0,
   outages: List<(Int, Int)> = [(10 * 24, 6)],  // the hour that each begins, and its length in hours
@@ -72,7 +73,7 @@ pub fn Fridge.rows(self) -> Rows {
     if @seal_fails_on_day is some(day) and minute >= day * 1440 { leak *= 2.0 }
     if is_outage { leak *= @outage_leak_factor }
     cooling = if state == :on {
-      4.0 * (1.0 + (@final_cooling_factor - 1.0) * progress)
+      @cooling * (1.0 + (@final_cooling_factor - 1.0) * progress)
     } else {
       0.0
     }

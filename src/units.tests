@@ -132,6 +132,27 @@ test "a compressor that waits to restart after an outage doesn't put a good unit
   expect rank(fridges.map(fridge => fridge.log()), 35).map(one => one.unit) == ["leaky", "good"]
 }
 
+type HourOfDay = Int where 0 <= it <= 23
+type OutageHours = Int where 8 <= it <= 24
+
+test "however it recovers from outages, a working unit starts from the top of its cycle" (
+  time_constant: TimeConstant,
+  first_hour: HourOfDay,
+  hours: OutageHours,
+  is_slow_to_cool: Bool,
+) {
+  set_time_limit(120s)
+  fridge = Fridge {
+    time_constant: F64(time_constant),
+    cooling: if is_slow_to_cool { 0.4 + 26.0 / F64(time_constant) } else { 4.0 },
+    outages: [(9 * 24 + first_hour, hours), (14 * 24, hours), (18 * 24 + first_hour, hours)],
+    restart_minutes: each(0, 12, 30),
+  }
+
+  :promised(promise) = assess(fridge.log(), 35).outcome else panic("it should have a holdover")
+  expect 5.3 <= promise.start <= 5.9
+}
+
 test "each reason for promising nothing" {
   (fridge, reason) = each(
     (Fridge { outages: [] }, Refusal.no_outage),
