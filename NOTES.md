@@ -36,6 +36,7 @@
   still show whether their sensors are stuck. Such a gap neither splits nor ends a stuck spell.
 - A repeated row counts once. Two different readings of a unit for one time, or a line that can't be
   parsed, stop the run with no report.
+- A compressor may wait to restart, so the 30 minutes after an outage's last row aren't routine.
 - A day is usable if it has an hour of undisturbed rest, in a room that's warmer than the inside. A
   fit needs 5 such days, and a leak of more than three standard errors.
 - A unit gets no holdover if its log goes on for more than 7 days after its last usable day. Today's

@@ -7,6 +7,9 @@ import ./logs { Compressor, Log, Reading, degrees }
 // Over a longer gap, the compressor could have run unseen.
 const max_gap = 30m
 
+// A compressor may wait this long to restart once the power is back. That's no routine rest.
+const restart_time = 30m
+
 // Two readings that follow each other, with the compressor in the same state at both.
 pub type Step { pub readonly start: Reading, pub readonly end: Reading }
 
@@ -47,6 +50,11 @@ spec fn is_undisturbed(log: Log, found: [Fault], step: Step) -> Bool {
     }
 }
 
+spec fn is_just_after_outage(log: Log, time: Moment) -> Bool {
+  (any one in log.readings { one.compressor == :outage and 0s <= time - one.time <= 30m })
+    or any row in log.unusable { row.compressor == :outage and 0s <= time - row.time <= 30m }
+}
+
 // The readings at `at - 1` and `at` may be joined into a step.
 spec fn is_joinable(log: Log, found: [Fault], at: Int) -> Bool {
   if not (1 <= at < log.readings.size) { return false }
@@ -57,6 +65,7 @@ spec fn is_joinable(log: Log, found: [Fault], at: Int) -> Bool {
     and (every row in log.unusable { row.time <= start.time or row.time >= end.time })
     and is_trustworthy(log, found, start)
     and is_trustworthy(log, found, end)
+    and (start.compressor == :outage or not is_just_after_outage(log, start.time))
 }
 
 spec fn Step.joins(self, log: Log, at: Int) -> Bool {
@@ -103,6 +112,24 @@ fn has_unusable_row_between(log: Log, start: Moment, end: Moment) -> Bool {
   log.unusable.get(next) is some(row) and row.time < end
 }
 
+fn follows_outage(log: Log, time: Moment) -> Bool {
+  claim result == is_just_after_outage(log, time)
+
+  first_reading = log.readings.partition_point(one => time - one.time > restart_time)
+  for one in log.readings[first_reading..] {
+    if one.time > time { break }
+    if one.compressor == :outage { return true }
+  }
+
+  first_row = log.unusable.partition_point(row => time - row.time > restart_time)
+  for row in log.unusable[first_row..] {
+    if row.time > time { break }
+    if row.compressor == :outage { return true }
+  }
+
+  false
+}
+
 pub fn screen(log: Log, found: [Fault]) -> Screened {
   // No step has a reading that a door or a stuck sensor spoiled, or has an opening in its middle.
   claim every step in result.routine.steps { is_undisturbed(log, found, step) }
@@ -128,7 +155,11 @@ pub fn screen(log: Log, found: [Fault]) -> Screened {
     if has_unusable_row_between(log, start.time, end.time) { continue }
     if not (can_trust(log, found, start) and can_trust(log, found, end)) { continue }
     step = Step { start, end }
-    if start.compressor == :outage { outage_steps.push(step) } else { routine.push(step) }
+    if start.compressor == :outage {
+      outage_steps.push(step)
+    } else if not follows_outage(log, start.time) {
+      routine.push(step)
+    }
   }
 
   Screened { routine: Routine { steps: routine }, outage_steps }

@@ -40,6 +40,16 @@ test "a step never spans an unusable row" {
   expect starts(screen(log, []).routine.steps) == [0, 20]
 }
 
+test "the 30 minutes after an outage aren't routine, even if its row is unusable" {
+  rests = List.filled_by(5, n => (10 + n * 10, Compressor.off))
+  row = logs.Row { time: minute(0), inside: 4, room: none, compressor: :outage }
+  log = each(
+    log_of([(0, Compressor.outage)] + rests),
+    Log("A", Rows { readings: log_of(rests).readings, unusable: [row] }),
+  )
+  expect starts(screen(log, []).routine.steps) == [40]
+}
+
 test "a stuck sensor's readings are left out" {
   log = log_of(List.filled_by(8, n => (n * 10, Compressor.off)))
   fault = Fault { signal: :room(24), first: minute(20), last: minute(40), is_ongoing: false }
