@@ -8,12 +8,14 @@ import ./logs { Celsius, Compressor, DoorMark, Log, Reading, Rows }
 pub data Fridge {
   unit: Text = "A",
   days: Int = 20,
-  time_constant: F64 = 40.0,       // in hours, which is 1 / leak
-  final_leak_factor: F64 = 1.0,    // the leak changes steadily, to this many times what it was
-  seal_fails_on_day: Int? = none,  // from this day on, the leak is doubled
-  outage_leak_factor: F64 = 1.0,   // anything but 1 is behavior that the model doesn't have
-  cooling: F64 = 4.0,              // in °C per hour
+  time_constant: F64 = 40.0,           // in hours, which is 1 / leak
+  final_leak_factor: F64 = 1.0,        // the leak changes steadily, to this many times what it was
+  seal_fails_on_day: Int? = none,      // from this day on, the leak is doubled
+  outage_leak_factor: F64 = 1.0,       // anything but 1 is behavior that the model doesn't have
+  cooling: F64 = 4.0,                  // in °C per hour
+  cooling_fails_at_hour: Int? = none,  // from then on, the compressor runs but doesn't cool
   final_cooling_factor: F64 = 1.0,
+  room_swing: F64 = 4.0,  // each day, the room goes this far above and below 24 °C
   final_room_shift: F64 = 0.0,
   outages: List<(Int, Int)> = [(10 * 24, 6)],  // the hour that each begins, and its length in hours
   // how long the compressor waits after an outage, as behind a stabilizer
@@ -39,7 +41,8 @@ pub fn Fridge.rows(self) -> Rows {
   for minute in 0..@days * 1440 {
     time = start + minute * 1m
     progress = F64(minute) / F64(@days * 1440)
-    room = 24.0 + 4.0 * (math.tau * F64(minute) / 1440.0).sin() + @final_room_shift * progress
+    room =
+      24.0 + @room_swing * (math.tau * F64(minute) / 1440.0).sin() + @final_room_shift * progress
     is_outage = @outages.any(((first, hours)) => first <= minute / 60 < first + hours)
     if is_outage {
       state = :outage
@@ -72,7 +75,8 @@ pub fn Fridge.rows(self) -> Rows {
     var leak = (1.0 + (@final_leak_factor - 1.0) * progress) / @time_constant
     if @seal_fails_on_day is some(day) and minute >= day * 1440 { leak *= 2.0 }
     if is_outage { leak *= @outage_leak_factor }
-    cooling = if state == :on {
+    has_failed = @cooling_fails_at_hour is some(first) and minute >= first * 60
+    cooling = if state == :on and not has_failed {
       @cooling * (1.0 + (@final_cooling_factor - 1.0) * progress)
     } else {
       0.0

@@ -24,6 +24,10 @@ fn with_inside(take rows: Rows, inside: Celsius, first: Moment, last: Moment) ->
   Log("A", rows)
 }
 
+fn inside_at(log: Log, time: Moment) -> Celsius {
+  log.readings.first_where(one => one.time == time)?.inside else panic("there's such a reading")
+}
+
 type TimeConstant = Int where 12 <= it <= 120
 type Percent = Int where 70 <= it <= 200
 type Room = Int where 25 <= it <= 45
@@ -121,6 +125,18 @@ test "a unit that already runs too warm has a holdover of zero" {
   }
 
   expect minutes_of(Log("A", rows)) == 0
+}
+
+test "a unit that stopped cooling two days ago, and is at room temperature, has no time left" {
+  log = Fridge { time_constant: 20.0, cooling_fails_at_hour: 18 * 24 }.log()
+  expect log.readings[log.readings.size - 1].inside > 20
+  expect minutes_of(log) == 0
+}
+
+test "a unit whose weak compressor lets it pass 8 °C every day has no time left" {
+  log = Fridge { time_constant: 10.0, cooling: 2.1, room_swing: 10.0 }.log()
+  expect [17, 18, 19].all(day => inside_at(log, hour(24 * day + 11)) > 8)
+  expect minutes_of(log) == 0
 }
 
 test "a compressor that waits to restart after an outage doesn't put a good unit first" {
