@@ -139,6 +139,49 @@ test "a unit whose weak compressor lets it pass 8 °C every day has no time left
   expect minutes_of(log) == 0
 }
 
+type Strength = Int where 100 <= it <= 160
+type HoursAgo = Int where 0 <= it <= 48
+
+test "however weak its compressor, a unit starts as warm as it gets every day" (
+  time_constant: TimeConstant,
+  strength: Strength,
+  seed: u16,
+) {
+  set_time_limit(120s)
+
+  // At a strength of 100, the compressor only just makes up for a whole day's leak.
+  log = Fridge {
+    time_constant: F64(time_constant),
+    cooling: 0.2 * F64(strength) / F64(time_constant),
+    room_swing: 10.0,
+    outages: [(0, 9)],
+    seed,
+  }.log()
+
+  reached = [17, 18, 19].map(day => inside_at(log, hour(24 * day + 9))).min() else panic("3 days")
+  if assess(log, 35).outcome is :promised(promise) { expect promise.start >= reached - 0.2 }
+}
+
+test "whenever its cooling failed, a unit starts as warm as it is now" (
+  time_constant: TimeConstant,
+  hours_ago: HoursAgo,
+  seed: u16,
+) {
+  set_time_limit(120s)
+
+  // This leaves time for the thermostat to start the compressor, and for that to run 3 hours.
+  failed_at = 20 * 24 - (time_constant / 8 + 4 + hours_ago)
+  log = Fridge {
+    time_constant: F64(time_constant),
+    cooling_fails_at_hour: failed_at,
+    outages: [(24, 30)],
+    seed,
+  }.log()
+
+  :promised(promise) = assess(log, 35).outcome else panic("it should have a holdover")
+  expect promise.minutes == 0 or promise.start >= inside_at(log, hour(20 * 24) - 10m) - 0.5
+}
+
 test "a compressor that waits to restart after an outage doesn't put a good unit first" {
   outages: List<(Int, Int)> = [(10 * 24, 24), (15 * 24, 24)]
   fridges = [
