@@ -44,8 +44,9 @@
 - A door opening or a gap splits an outage into stretches, which are checked separately.
 - A prediction matches if every reading is within 0.5 °C plus 15% of the predicted rise. It only
   supports the model if the inside rose by 1 °C, in a room that averaged 5 °C warmer than the inside.
-- Holdover starts from the second warmest of the fitted days' resting peaks, and is 0 if that's 8 °C
-  or more.
+- A day's peak is its warmest reading while the compressor rests, or has run undisturbed for 2 hours
+  with no net cooling. Holdover starts from the second warmest peak since the fit's first day, or
+  from the cooler of the last two such readings if that's warmer. It's 0 from 8 °C or more.
 - The routine leak is the larger of the fit plus three standard errors, and the last 3 usable days'
   own. If an outage leaked more than the fit of its time, the routine leak is scaled up to match.
 - An old outage still limits the holdover, or withholds it. After a repair, pass only the newer logs.

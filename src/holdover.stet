@@ -2,6 +2,7 @@
 import ./logs { Celsius, degrees }
 import ./model { Day, Model }
 import ./outages { Check, cold_limit }
+import ./peaks { Peaks }
 
 // A room at or below the cold limit would never warm a unit past it.
 pub type HotRoom = logs.Hundredths where 9 <= it <= 70
@@ -26,8 +27,11 @@ pub type Holdover {
   claim F64(@minutes) == exact_minutes(@start, @room, @leak).floor()
   claim 0 <= @minutes and F64(@minutes) <= exact_minutes(@start, @room, @leak)
 
-pub spec fn is_second_warmest(start: Celsius, recent: [Day]) -> Bool {
-  recent.count(day => day.peak > start) <= 1 and recent.count(day => day.peak >= start) >= 2
+// The start is the second warmest day's peak, or where the unit was last seen if that's warmer.
+pub spec fn is_cautious_start(start: Celsius, seen: Peaks) -> Bool {
+  start >= seen.latest
+    and seen.daily.count(peak => peak > start) <= 1
+    and (start == seen.latest or seen.daily.count(peak => peak >= start) >= 2)
 }
 
 // The leak is at least 10% above what the fit, the last 3 days and each outage point to.
@@ -40,14 +44,20 @@ pub spec fn is_cautious(leak: F64, recent: [Day], fitted: Model, checks: [Check]
 }
 
 // `fitted` is the model of `recent`.
-pub fn estimate(recent: [Day], fitted: Model, checks: [Check], room: HotRoom) -> Holdover {
+pub fn estimate(
+  recent: [Day],
+  fitted: Model,
+  checks: [Check],
+  seen: Peaks,
+  room: HotRoom,
+) -> Holdover {
   require recent.size >= model.min_days
 
   claim result.room == room
-  claim is_second_warmest(result.start, recent)
+  claim is_cautious_start(result.start, seen)
   claim is_cautious(result.leak, recent, fitted, checks)
 
-  start = cautious_start(recent)
+  start = cautious_start(seen)
   leak = cautious_leak(recent, fitted, checks)
   Holdover {
     minutes: whole_minutes(minutes_to_limit(degrees(start), degrees(room), leak)),
@@ -58,19 +68,18 @@ pub fn estimate(recent: [Day], fitted: Model, checks: [Check], room: HotRoom) ->
 }
 
 // The power may fail at the top of a cycle. The warmest day is left out, as it may be a glitch.
-fn cautious_start(recent: [Day]) -> Celsius {
-  require recent.size >= 2
+fn cautious_start(seen: Peaks) -> Celsius {
+  require seen.daily.size >= 2
 
-  claim is_second_warmest(result, recent)
+  claim is_cautious_start(result, seen)
 
-  peaks = recent.map(day => day.peak).sorted()
-  start = peaks[recent.size - 2]
+  sorted = seen.daily.sorted()
+  start = max(sorted[sorted.size - 2], seen.latest)
 
-  // None of the peaks before it is warmer, and sorting changes no count.
-  spec cooler = peaks[..recent.size - 2]
+  // None of the peaks before the last two is warmer, and sorting changes no count.
+  spec cooler = sorted[..sorted.size - 2]
   prove cooler.count(peak => peak > start) == 0
-  prove recent.map(day => day.peak).count(peak => peak > start) <= 1
-  prove recent.map(day => day.peak).count(peak => peak >= start) >= 2
+  prove seen.daily.count(peak => peak > start) <= 1
   start
 }
 

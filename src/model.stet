@@ -7,7 +7,6 @@
 // isn't independent of the next one's.
 import time
 import ./local_time
-import ./logs { Celsius }
 import ./steps { Routine, Step }
 
 // A model is fitted to this many days at most, so that it follows a unit that changes.
@@ -33,24 +32,17 @@ fn Flow.of(some_steps: [Step]) -> Flow {
   }
 }
 
-// One day of routine running. `peak` is the warmest that the thermostat let the inside get.
-pub type Day {
-  pub readonly date: time.Date,
-  pub readonly peak: Celsius,
-  resting: Flow,
-  running: Flow,
-}
+// One day of routine running.
+pub type Day { pub readonly date: time.Date, resting: Flow, running: Flow }
 
 // Returns, in order, the days on which the compressor rested for long enough to show the leak.
 pub fn usable_days(routine: Routine) -> List<Day> {
   var days = List<Day>()
   for day_steps in routine.steps.chunks_by(step => local_time.date(step.start.time)) {
-    rests = day_steps.filter(step => step.compressor() == :off)
-    resting = Flow.of(rests)
+    resting = Flow.of(day_steps.filter(step => step.compressor() == :off))
     if resting.hours < min_resting_hours or resting.exposure <= 0.0 { continue }
     days.push(Day {
       date: local_time.date(day_steps[0].start.time),
-      peak: rests.map(step => step.end.inside).max() else panic("the compressor rested"),
       resting,
       running: Flow.of(day_steps.filter(step => step.compressor() == :on)),
     })

@@ -7,6 +7,7 @@ import ./local_time
 import ./logs { Log }
 import ./model { Day, Model }
 import ./outages { Check }
+import ./peaks { Peaks }
 import ./steps
 
 // A fit is out of date if the unit's log goes on for more than this many days after it.
@@ -25,8 +26,8 @@ pub table Refusal | message: Str {
 
 pub type Outcome = promised(Holdover) | refused(Refusal)
 
-// A unit's current model, the days that it was fitted to, and its checks.
-pub data Fit { fitted: Model, recent: List<Day>, checks: List<Check> }
+// A unit's current model, the days that it was fitted to, its checks, and its peaks since then.
+pub data Fit { fitted: Model, recent: List<Day>, checks: List<Check>, peaks: Peaks }
 
 pub fn Fit.last_date(self) -> time.Date { @recent[@recent.size - 1].date }
 
@@ -71,7 +72,7 @@ spec fn Assessment.is_justified(self, log: Log, room: HotRoom) -> Bool {
       and not fit.is_contradicted()
       and not fit.is_out_of_date(log)
       and promise.room == room
-      and holdover.is_second_warmest(promise.start, fit.recent)
+      and holdover.is_cautious_start(promise.start, fit.peaks)
       and holdover.is_cautious(promise.leak, fit.recent, fit.fitted, fit.checks)
     :refused(:stuck_sensor) => is_still_stuck(@faults)
     :refused(:no_outage) => not has_outage(log)
@@ -97,6 +98,7 @@ pub fn assess(log: Log, room: HotRoom) -> Assessment {
     identical(fit.recent, usable.last_items(14))
       and identical(fit.fitted, model.fit(fit.recent))
       and identical(fit.checks, outages.check_all(passed.outage_steps, usable, fit.fitted))
+      and fit.peaks == peaks.since(fit.recent[0].date, passed.routine)
   }
 
   found = faults.find(log)
@@ -106,11 +108,12 @@ pub fn assess(log: Log, room: HotRoom) -> Assessment {
   var fit: Fit? = none
   outcome: Outcome = {
     fitted = model.fit(recent)
-    checked = Fit { fitted, recent, checks: outages.check_all(screened.outage_steps, days, fitted) }
+    checks = outages.check_all(screened.outage_steps, days, fitted)
+    checked = Fit { fitted, recent, checks, peaks: peaks.since(recent[0].date, screened.routine) }
     fit = checked
     match refusal_of_log(log, found) else refusal_of_fit(log, checked) {
       some(reason) => :refused(reason)
-      none => :promised(holdover.estimate(recent, fitted, checked.checks, room))
+      none => :promised(holdover.estimate(recent, fitted, checked.checks, checked.peaks, room))
     }
   } catch e {
     :refused(refusal_of_log(log, found) else refusal_of_fit_error(e))

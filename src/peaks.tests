@@ -1,0 +1,36 @@
+import ./logs { Compressor, Log, Reading, Rows }
+import ./simulated { hour }
+
+// A rest that ends at 5 °C, and then these readings, half an hour apart.
+fn peaks_after_rest(compressor: Compressor, insides: [Celsius]) -> Peaks {
+  rest = List.filled_by(2, n => Reading {
+    time: hour(0) + n * 30m,
+    inside: 5,
+    room: 24,
+    compressor: :off,
+  })
+
+  later = List.filled_by(insides.size, n => Reading {
+    time: hour(2) + n * 30m,
+    inside: insides[n],
+    room: 24,
+    compressor,
+  })
+
+  routine = steps.screen(Log("A", Rows { readings: rest + later }), []).routine
+  since(local_time.date(hour(0)), routine)
+}
+
+test "a running compressor's readings count once it has gained nothing in two hours" {
+  expect peaks_after_rest(:on, [9, 9, 9, 9, 9]) == Peaks { daily: [9], latest: 9 }
+  expect peaks_after_rest(:on, [9, 9, 9, 9]) == Peaks { daily: [5], latest: 5 }
+  expect peaks_after_rest(:on, [9, 9, 9, 9, 8.99]) == Peaks { daily: [5], latest: 5 }
+}
+
+test "cooling that stalls counts, however far it had come" {
+  expect peaks_after_rest(:on, [20, 15, 9, 9, 9, 9, 9]) == Peaks { daily: [9], latest: 9 }
+}
+
+test "one glitch at the end isn't where the unit stays" {
+  expect peaks_after_rest(:off, [4, 4.1, 30]) == Peaks { daily: [30], latest: 4.1 }
+}
