@@ -242,6 +242,19 @@ test "a sensor that was stuck for days and recovered doesn't lengthen the holdov
   expect minutes_of(log) <= true_minutes(1.0 / 40.0, 35.0)
 }
 
+// The rows, without those from `first` until `end`.
+fn with_gap(take rows: Rows, first: Moment, end: Moment) -> Log {
+  rows.readings.retain(reading => not (first <= reading.time < end))
+  rows.door_marks.retain(mark => not (first <= mark.time < end))
+  Log("A", rows)
+}
+
+test "a logger that was off for four days doesn't make a resting compressor stuck" {
+  assessment = assess(with_gap(Fridge {}.rows(), hour(382), hour(479)), 35)
+  expect assessment.faults.is_empty()
+  expect assessment.outcome is :promised(_)
+}
+
 test "the leakiest unit is first, ties go by name, and units with no holdover are last" {
   fridges = [
     Fridge { unit: "none", outages: [] },
