@@ -255,6 +255,19 @@ test "a logger that was off for four days doesn't make a resting compressor stuc
   expect assessment.outcome is :promised(_)
 }
 
+type GapHours = Int where 0 <= it <= 40 * 24
+
+test "no gap in a working unit's log is a fault" (
+  time_constant: TimeConstant,
+  first: OutageHour,
+  hours: GapHours,
+  seed: u16,
+) {
+  set_time_limit(120s)
+  rows = Fridge { days: 60, time_constant: F64(time_constant), seed }.rows()
+  expect faults.find(with_gap(rows, hour(first), hour(first + hours))).is_empty()
+}
+
 test "the leakiest unit is first, ties go by name, and units with no holdover are last" {
   fridges = [
     Fridge { unit: "none", outages: [] },
