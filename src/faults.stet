@@ -17,8 +17,11 @@ pub data Sample { time: Moment, signal: Signal }
 // A sensor gave this one value from `first` to `last`. It's ongoing if it has given no other since.
 pub data Fault { signal: Signal, first: Moment, last: Moment, is_ongoing: Bool }
 
-// Two equal readings on either side of a gap in the log are no sign of a stuck sensor.
+// A few equal readings are no sign of a stuck sensor, however far apart they are.
 const min_stuck_samples = 12
+
+// Nobody saw what a sensor gave during a gap, so a longer gap only counts for this much of a spell.
+const max_unseen = 1h
 
 // How long a sensor has to give this value to count as stuck.
 table stuck_after(signal: Signal) -> Duration? {
@@ -37,14 +40,33 @@ pub fn Fault.spoils_readings(self) -> Bool { @signal is not :door(:closed) }
 pub fn Fault.covers(self, time: Moment) -> Bool { @first <= time <= @last }
 
 // The limits as NOTES.md gives them. They're kept apart from `stuck_after`, which they check.
-spec fn is_long_enough(signal: Signal, spell: Duration) -> Bool {
+spec fn is_long_enough(signal: Signal, spell_micros: Int) -> Bool {
+  hours = spell_micros / 3_600_000_000
   match signal {
-    :inside(_) | :missing(:inside) | :door(:open) => spell >= 6h
-    :room(_) | :missing(:room) => spell >= 12h
-    :compressor(:on) | :compressor(:off) | :missing(:compressor) => spell >= 72h
-    :door(:closed) => spell >= 720h
+    :inside(_) | :missing(:inside) | :door(:open) => hours >= 6
+    :room(_) | :missing(:room) => hours >= 12
+    :compressor(:on) | :compressor(:off) | :missing(:compressor) => hours >= 72
+    :door(:closed) => hours >= 720
     :compressor(:outage) => false
   }
+}
+
+// For how long the sensor had been watched by the sample at `at`. A gap counts for an hour at most.
+spec fn watched_micros(samples: [Sample], at: Int) -> Int {
+  decreases at
+
+  if not (1 <= at < samples.size) { return 0 }
+  watched_micros(samples, at - 1) + min(samples[at].time - samples[at - 1].time, 1h).micros()
+}
+
+proof fn watched_time_grows(samples: [Sample], count: Int) {
+  require is_in_order(samples), count <= samples.size
+  decreases count
+  claim every j in 0..count {
+    every i in 0..=j { watched_micros(samples, i) <= watched_micros(samples, j) }
+  }
+
+  if count > 0 { watched_time_grows(samples, count - 1) }
 }
 
 // The samples from `first` to `last` are all the same, for long enough to count as stuck.
@@ -52,7 +74,10 @@ spec fn is_stuck(samples: [Sample], first: Int, last: Int) -> Bool {
   0 <= first
     and first + 11 <= last < samples.size
     and (every at in first..=last { samples[at].signal == samples[first].signal })
-    and is_long_enough(samples[first].signal, samples[last].time - samples[first].time)
+    and is_long_enough(
+      samples[first].signal,
+      watched_micros(samples, last) - watched_micros(samples, first),
+    )
 }
 
 // If those samples are stuck, a fault covers them. It's ongoing if they're the sensor's last.
@@ -107,8 +132,14 @@ fn stuck_spells(samples: [Sample]) -> List<Fault> {
   claim are_all_reported(result, samples)
   claim every fault in result { is_real(fault, samples) }
 
-  var faults = List<Fault>(), start = 0
+  // So no part of a spell is longer than the whole of it.
+  proof watched_time_grows(samples, samples.size)
+
+  var faults = List<Fault>(), start = 0, watched = 0s
   for at, sample in samples {
+    invariant at == samples.size
+      or watched.micros() == watched_micros(samples, at) - watched_micros(samples, start)
+    invariant at == samples.size or 0s <= watched <= samples[at].time - samples[start].time
     invariant every i in start..at { samples[i].signal == samples[at].signal }
     invariant start == 0
       or start == samples.size
@@ -118,16 +149,20 @@ fn stuck_spells(samples: [Sample]) -> List<Fault> {
     }
 
     is_ongoing = at + 1 == samples.size
-    if not is_ongoing and samples[at + 1].signal == sample.signal { continue }
+    if not is_ongoing and samples[at + 1].signal == sample.signal {
+      watched += min(samples[at + 1].time - sample.time, max_unseen)
+      continue
+    }
 
     began = samples[start].time
     if at + 1 - start >= min_stuck_samples
         and stuck_after(sample.signal) is some(limit)
-        and sample.time - began >= limit {
+        and watched >= limit {
       faults.push(Fault { signal: sample.signal, first: began, last: sample.time, is_ongoing })
     }
 
     start = at + 1
+    watched = 0s
   }
 
   faults

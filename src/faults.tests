@@ -72,6 +72,13 @@ test "a few equal readings that are far apart aren't a stuck sensor" {
   expect find(with_signal(working_rows(60), :inside(4.5), hour(10), hour(21))).size == 1
 }
 
+test "a gap in the log counts for an hour of a spell, and doesn't split it" {
+  (last, count) = each((hour(105), 1), (hour(105) - 10m, 0))
+  var rows = working_rows()
+  rows.readings.retain(reading => not (hour(12) < reading.time < hour(102)))
+  expect find(with_signal(rows, :inside(4.5), hour(10), last)).size == count
+}
+
 // Takes one sensor's value out of the readings whose times are picked.
 fn without(log: Log, sensor: Sensor, is_picked: fn(Moment) -> Bool) -> Log {
   unusable = log.readings.filter(reading => is_picked(reading.time)).map(reading => match sensor {
