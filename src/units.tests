@@ -242,6 +242,17 @@ test "a sensor that was stuck for days and recovered doesn't lengthen the holdov
   expect minutes_of(log) <= true_minutes(1.0 / 40.0, 35.0)
 }
 
+test "a compressor signal that's stuck is a fault, though the power fails every other day" {
+  var rows = Fridge { outages: [(240, 6), (384, 6), (432, 6)] }.rows()
+  for edit reading in rows.readings {
+    if reading.time >= hour(14 * 24) and reading.compressor != :outage { reading.compressor = :on }
+  }
+
+  assessment = assess(Log("A", rows), 35)
+  expect assessment.faults.map(fault => fault.signal) == [:compressor(:on)]
+  expect assessment.outcome == :refused(:stuck_sensor)
+}
+
 // The rows, without those from `first` until `end`.
 fn with_gap(take rows: Rows, first: Moment, end: Moment) -> Log {
   rows.readings.retain(reading => not (first <= reading.time < end))
