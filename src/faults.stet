@@ -199,8 +199,11 @@ fn signal_in(row: Row, sensor: Sensor) -> Signal {
   }
 }
 
+// An outage says nothing about whether the compressor's sensor can tell on from off.
 spec fn history(rows: [Row], sensor: Sensor) -> [Sample] {
-  rows.map(row => Sample { time: row.time, signal: signal_in(row, sensor) })
+  rows
+    .map(row => Sample { time: row.time, signal: signal_in(row, sensor) })
+    .filter(sample => sample.signal is not :compressor(:outage))
 }
 
 spec fn values_in(samples: [Sample]) -> [Sample] {
