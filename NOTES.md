@@ -28,7 +28,8 @@
 - A sensor is stuck if 12 or more rows in a row give exactly one value: for 6 hours inside, 12 hours
   for the room, 3 days for a compressor that's on or off, and 6 hours for an open door. Those
   readings are left out. If it's still stuck when the log ends, the unit gets no holdover.
-- A gap between a sensor's values counts for at most an hour of those times.
+- A gap between a sensor's values counts for at most an hour of those times. An outage is such
+  a gap for the compressor's sensor, and is still checked.
 - A sensor whose value is blank or impossible for as many rows and as long is stuck in the same way.
   A row with all three values blank is a door event, and counts for nothing here.
 - A door that stays closed for 30 days is reported too, but its readings are used.

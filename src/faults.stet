@@ -1,5 +1,5 @@
 // Finds stuck sensors, which keep reporting exactly the same value, or no usable one.
-import ./logs { Celsius, Compressor, Door, Log, Row }
+import ./logs { Celsius, Compressor, Door, Log, Reading, Row }
 
 // The sensors whose values a row may lack. Every row has the door's.
 pub type Sensor = inside | room | compressor
@@ -37,7 +37,12 @@ table stuck_after(signal: Signal) -> Duration? {
 // A door that never opens may just belong to a spare refrigerator, so its readings are still used.
 pub fn Fault.spoils_readings(self) -> Bool { @signal is not :door(:closed) }
 
-pub fn Fault.covers(self, time: Moment) -> Bool { @first <= time <= @last }
+// A compressor's spell runs on across outages, whose readings are still good.
+pub fn Fault.spoils(self, reading: Reading) -> Bool {
+  is_spared = reading.compressor == :outage
+    and @signal is :compressor(:on) | :compressor(:off) | :missing(:compressor)
+  @first <= reading.time <= @last and @spoils_readings() and not is_spared
+}
 
 // The limits as NOTES.md gives them. They're kept apart from `stuck_after`, which they check.
 spec fn is_long_enough(signal: Signal, spell_micros: Int) -> Bool {
@@ -231,7 +236,9 @@ fn faults_of(rows: [Row], sensor: Sensor) -> List<Fault> {
   claim has_every_fault_of(result, rows, sensor)
   claim every fault in result { is_real_fault_of(fault, rows, sensor) }
 
-  samples = rows.map(row => Sample { time: row.time, signal: signal_in(row, sensor) })
+  samples = rows
+    .map(row => Sample { time: row.time, signal: signal_in(row, sensor) })
+    .filter(sample => sample.signal is not :compressor(:outage))
 
   // A stuck value is looked for with the missing ones left out, so that a dropout can't hide it.
   stuck_spells(samples.filter(sample => sample.signal is not :missing(_)))

@@ -38,7 +38,11 @@ pub data Screened { routine: Routine, outage_steps: List<Step> }
 
 spec fn is_trustworthy(log: Log, found: [Fault], reading: Reading) -> Bool {
   not doors.is_during_or_just_after_opening(log, reading.time) and every fault in found {
-    fault.signal is :door(:closed) or reading.time < fault.first or reading.time > fault.last
+    reading.time < fault.first or reading.time > fault.last or match fault.signal {
+      :door(:closed) => true
+      :compressor(:on) | :compressor(:off) | :missing(:compressor) => reading.compressor == :outage
+      else => false
+    }
   }
 }
 
@@ -100,8 +104,7 @@ spec fn are_all_kept(
 fn can_trust(log: Log, found: [Fault], reading: Reading) -> Bool {
   claim result == is_trustworthy(log, found, reading)
 
-  not doors.disturbs(log, reading.time)
-    and not found.any(fault => fault.spoils_readings() and fault.covers(reading.time))
+  not doors.disturbs(log, reading.time) and not found.any(fault => fault.spoils(reading))
 }
 
 // The compressor may have been in another state at such a row.

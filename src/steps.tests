@@ -56,3 +56,10 @@ test "a stuck sensor's readings are left out" {
   expect starts(screen(log, [fault]).routine.steps) == [0, 50, 60]
   expect screen(log, [Fault { ..fault, signal: :door(:closed) }]).routine.steps.size == 7
 }
+
+test "an outage in the middle of a compressor's stuck spell is still checked" {
+  log = log_of([(0, :on), (10, :on), (20, :outage), (30, :outage), (70, :on), (80, :on)])
+  fault = Fault { signal: :compressor(:on), first: minute(0), last: minute(80), is_ongoing: true }
+  screened = screen(log, [fault])
+  expect screened.routine.steps.is_empty() and starts(screened.outage_steps) == [20]
+}
