@@ -95,6 +95,29 @@ test "a probe that's lost for the last five days is a fault, and nothing is prom
   })
 }
 
+test "sensors that are all blank for the last five days are faults, and nothing is promised"
+    with scenarios {
+  var rows = Fridge {}.rows(), blank_lines = ""
+  for reading in rows.readings {
+    if reading.time >= hour(15 * 24) {
+      blank_lines.add("A,{local_time.format(reading.time)},,,,closed\n")
+    }
+  }
+
+  rows.readings.retain(reading => reading.time < hour(15 * 24))
+  with_tool(() => {
+    write_file("a.csv", header + to_csv("A", rows) + blank_lines)
+    expect run_command("a.csv") == printed("""
+      No holdover promised (these may warm up sooner than any ranked unit)
+      A  a sensor is still stuck
+
+      Sensor faults
+      A  inside sensor stuck with no usable value from 2026-03-16 00:00 to 2026-03-20 23:50, and still is
+      A  room sensor stuck with no usable value from 2026-03-16 00:00 to 2026-03-20 23:50, and still is
+      """)
+  })
+}
+
 test "worsening insulation is flagged, even with no holdover" with scenarios {
   with_tool(() => {
     // The true growth between the two fortnights is 22%. The sensor's noise accounts for the rest.
