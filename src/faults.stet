@@ -176,6 +176,12 @@ fn stuck_spells(samples: [Sample]) -> List<Fault> {
 // The readings and the unusable rows together, in order of time.
 fn all_rows(log: Log) -> List<Row> {
   claim is_permutation(result, log.readings.map(reading => reading.row()) + log.unusable)
+
+  // Whenever the logger wrote anything, it counts for or against the sensors.
+  claim every mark in log.door_marks {
+    any row in result { row.time == mark.time }
+  }
+
   claim every j in 0..result.size {
     every i in 0..j { result[i].time <= result[j].time }
   }
