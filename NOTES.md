@@ -31,7 +31,8 @@
 - A gap between a sensor's values counts for at most an hour of those times. An outage is such
   a gap for the compressor's sensor, and is still checked.
 - A sensor whose value is blank or impossible for as many rows and as long is stuck in the same way.
-  A row with all three values blank is a door event, and counts for nothing here.
+  A row with all three values blank is a door event, but counts here as blank for both temperatures.
+  So a door log that goes on after the readings end can withhold the holdover.
 - A door that stays closed for 30 days is reported too, but its readings are used.
 - Temperatures are read to 0.01 °C. A row with a blank value, or a temperature outside -50 to 70 °C,
   is reported as a fault and counts as a gap, though its door is still read, and its other values

@@ -173,9 +173,29 @@ fn stuck_spells(samples: [Sample]) -> List<Fault> {
   faults
 }
 
-// The readings and the unusable rows together, in order of time.
+fn has_values_at(log: Log, time: Moment) -> Bool {
+  claim result
+    == ((any one in log.readings { one.time == time })
+      or any row in log.unusable { row.time == time })
+
+  reading = log.readings.get(log.readings.partition_point(one => one.time < time))
+  unusable = log.unusable.get(log.unusable.partition_point(row => row.time < time))
+  reading?.time == time or unusable?.time == time
+}
+
+// The rows that have nothing but the door's state.
+fn door_events(log: Log) -> List<Row> {
+  log.door_marks
+    .filter(mark => not has_values_at(log, mark.time))
+    .map(mark => Row { time: mark.time, inside: none, room: none, compressor: none })
+}
+
+// The readings, the unusable rows and the door events together, in order of time.
 fn all_rows(log: Log) -> List<Row> {
-  claim is_permutation(result, log.readings.map(reading => reading.row()) + log.unusable)
+  claim is_permutation(
+    result,
+    log.readings.map(reading => reading.row()) + log.unusable + door_events(log),
+  )
 
   // Whenever the logger wrote anything, it counts for or against the sensors.
   claim every mark in log.door_marks {
@@ -186,9 +206,20 @@ fn all_rows(log: Log) -> List<Row> {
     every i in 0..j { result[i].time <= result[j].time }
   }
 
-  var rows = log.readings.map(reading => reading.row()) + log.unusable
+  var rows = log.readings.map(reading => reading.row()) + log.unusable + door_events(log)
   rows.sort_by(row => row.time)
   rows
+}
+
+// An outage says nothing of whether the compressor's sensor can tell on from off. Nor does a door
+// event, which may be in an outage.
+fn tells_of(row: Row, sensor: Sensor) -> Bool {
+  claim if sensor != :compressor or row.compressor == :on or row.compressor == :off { result }
+  claim if row.compressor is none and (row.inside is not none or row.room is not none) { result }
+  claim if sensor == :compressor and row.compressor == :outage { not result }
+
+  is_door_event = row.inside is none and row.room is none and row.compressor is none
+  sensor != :compressor or not (row.compressor == :outage or is_door_event)
 }
 
 fn signal_in(row: Row, sensor: Sensor) -> Signal {
@@ -210,11 +241,10 @@ fn signal_in(row: Row, sensor: Sensor) -> Signal {
   }
 }
 
-// An outage says nothing about whether the compressor's sensor can tell on from off.
 spec fn history(rows: [Row], sensor: Sensor) -> [Sample] {
   rows
+    .filter(row => tells_of(row, sensor))
     .map(row => Sample { time: row.time, signal: signal_in(row, sensor) })
-    .filter(sample => sample.signal is not :compressor(:outage))
 }
 
 spec fn values_in(samples: [Sample]) -> [Sample] {
@@ -243,8 +273,9 @@ fn faults_of(rows: [Row], sensor: Sensor) -> List<Fault> {
   claim every fault in result { is_real_fault_of(fault, rows, sensor) }
 
   samples = rows
+    .filter(row => tells_of(row, sensor))
     .map(row => Sample { time: row.time, signal: signal_in(row, sensor) })
-    .filter(sample => sample.signal is not :compressor(:outage))
+  prove samples == history(rows, sensor)
 
   // A stuck value is looked for with the missing ones left out, so that a dropout can't hide it.
   stuck_spells(samples.filter(sample => sample.signal is not :missing(_)))

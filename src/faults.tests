@@ -76,6 +76,7 @@ test "a gap in the log counts for an hour of a spell, and doesn't split it" {
   (last, count) = each((hour(105), 1), (hour(105) - 10m, 0))
   var rows = working_rows()
   rows.readings.retain(reading => not (hour(12) < reading.time < hour(102)))
+  rows.door_marks.retain(mark => not (hour(12) < mark.time < hour(102)))
   expect find(with_signal(rows, :inside(4.5), hour(10), last)).size == count
 }
 
@@ -121,4 +122,11 @@ test "a sensor with no usable value is stuck at its limit, and not before" {
   expect find(without(log, sensor, time => first <= time <= last))
     == [Fault { signal: :missing(sensor), first, last, is_ongoing: false }]
   expect find(without(log, sensor, time => first <= time < last)).is_empty()
+}
+
+test "door events between the readings of a long outage aren't a fault" {
+  var rows = working_rows()
+  for edit reading in rows.readings { reading.compressor = :outage }
+  rows.door_marks += rows.door_marks.map(mark => DoorMark { ..mark, time: mark.time + 5m })
+  expect find(Log("A", rows)).is_empty()
 }
