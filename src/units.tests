@@ -253,6 +253,18 @@ test "a compressor signal that's stuck is a fault, though the power fails every 
   expect assessment.outcome == :refused(:stuck_sensor)
 }
 
+test "a signal that's stuck at outage, while the unit goes on cooling, isn't a recorded outage" {
+  (end, reason) = each((hour(480), Refusal.stuck_sensor), (hour(432), Refusal.unconfirmed))
+  var rows = Fridge { outages: [] }.rows()
+  for edit reading in rows.readings {
+    if hour(14 * 24) <= reading.time < end { reading.compressor = :outage }
+  }
+
+  assessment = assess(Log("A", rows), 35)
+  expect assessment.outcome == :refused(reason)
+  expect assessment.faults.map(fault => fault.signal) == [:compressor(:outage)]
+}
+
 // The rows, without those from `first` until `end`.
 fn with_gap(take rows: Rows, first: Moment, end: Moment) -> Log {
   rows.readings.retain(reading => not (first <= reading.time < end))
