@@ -50,9 +50,8 @@ spec fn is_long_enough(signal: Signal, spell_micros: Int) -> Bool {
   match signal {
     :inside(_) | :missing(:inside) | :door(:open) => hours >= 6
     :room(_) | :missing(:room) => hours >= 12
-    :compressor(:on) | :compressor(:off) | :missing(:compressor) => hours >= 72
+    :compressor(_) | :missing(:compressor) => hours >= 72
     :door(:closed) => hours >= 720
-    :compressor(:outage) => false
   }
 }
 
@@ -264,6 +263,30 @@ spec fn is_real_fault_of(fault: Fault, rows: [Row], sensor: Sensor) -> Bool {
   is_real(fault, values_in(history(rows, sensor))) or is_real(fault, history(rows, sensor))
 }
 
+spec fn power_history(rows: [Row]) -> [Sample] {
+  rows
+    .filter(row => row.compressor is not none)
+    .map(row => Sample { time: row.time, signal: signal_in(row, :compressor) })
+}
+
+// Three days or more after `first`, the inside was still cold, so something was cooling it.
+spec fn is_still_cold(rows: [Row], first: Moment, last: Moment) -> Bool {
+  any row in rows {
+    row.time - first >= 72h and row.time <= last and row.inside is some(inside) and inside <= 8
+  }
+}
+
+spec fn has_every_false_outage(faults: [Fault], rows: [Row], samples: [Sample]) -> Bool {
+  every last in 0..samples.size {
+    every first in 0..last {
+      if samples[first].signal == :compressor(:outage)
+          and is_still_cold(rows, samples[first].time, samples[last].time) {
+        is_reported_if_stuck(faults, samples, first, last)
+      }
+    }
+  }
+}
+
 fn faults_of(rows: [Row], sensor: Sensor) -> List<Fault> {
   proved require every j in 0..rows.size {
     every i in 0..j { rows[i].time <= rows[j].time }
@@ -286,6 +309,7 @@ fn faults_of(rows: [Row], sensor: Sensor) -> List<Fault> {
 pub fn find(log: Log) -> List<Fault> {
   claim every sensor: Sensor { has_every_fault_of(result, all_rows(log), sensor) }
   claim are_all_reported(result, door_history(log))
+  claim has_every_false_outage(result, all_rows(log), power_history(all_rows(log)))
   claim every fault in result {
     is_real(fault, door_history(log))
       or any sensor: Sensor { is_real_fault_of(fault, all_rows(log), sensor) }
