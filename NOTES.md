@@ -28,6 +28,7 @@
 - A sensor is stuck if 12 or more rows in a row give exactly one value: for 6 hours inside, 12 hours
   for the room, 3 days for a compressor that's on or off, and 6 hours for an open door. Those
   readings are left out. If it's still stuck when the log ends, the unit gets no holdover.
+- A compressor that says `outage` for 3 days is stuck if the inside is then at 8 °C or less.
 - A gap between a sensor's values counts for at most an hour of those times. An outage is such
   a gap for the compressor's sensor, and is still checked.
 - A sensor whose value is blank or impossible for as many rows and as long is stuck in the same way.

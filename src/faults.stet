@@ -24,14 +24,12 @@ const min_stuck_samples = 12
 const max_unseen = 1h
 
 // How long a sensor has to give this value to count as stuck.
-table stuck_after(signal: Signal) -> Duration? {
-  :inside(_) or :missing(:inside)       => 6h
-  :room(_) or :missing(:room)           => 12h
-  :compressor(:on) or :compressor(:off) => 3 * 24h
-  :missing(:compressor)                 => 3 * 24h
-  :compressor(:outage)                  => none
-  :door(:open)                          => 6h
-  :door(:closed)                        => 30 * 24h
+table stuck_after(signal: Signal) -> Duration {
+  :inside(_) or :missing(:inside)         => 6h
+  :room(_) or :missing(:room)             => 12h
+  :compressor(_) or :missing(:compressor) => 3 * 24h
+  :door(:open)                            => 6h
+  :door(:closed)                          => 30 * 24h
 }
 
 // A door that never opens may just belong to a spare refrigerator, so its readings are still used.
@@ -159,9 +157,7 @@ fn stuck_spells(samples: [Sample]) -> List<Fault> {
     }
 
     began = samples[start].time
-    if at + 1 - start >= min_stuck_samples
-        and stuck_after(sample.signal) is some(limit)
-        and watched >= limit {
+    if at + 1 - start >= min_stuck_samples and watched >= stuck_after(sample.signal) {
       faults.push(Fault { signal: sample.signal, first: began, last: sample.time, is_ongoing })
     }
 
@@ -305,6 +301,43 @@ fn faults_of(rows: [Row], sensor: Sensor) -> List<Fault> {
     + stuck_spells(samples).filter(fault => fault.signal is :missing(_))
 }
 
+spec fn is_false_outage(fault: Fault, rows: [Row]) -> Bool {
+  fault.signal == :compressor(:outage)
+    and is_real(fault, power_history(rows))
+    and is_still_cold(rows, fault.first, fault.last)
+}
+
+fn stays_cold(rows: [Row], spell: Fault) -> Bool {
+  claim if spell.signal == :compressor(:outage) {
+    result == is_still_cold(rows, spell.first, spell.last)
+  }
+
+  rows.any(
+    row => row.time - spell.first >= stuck_after(spell.signal)
+      and row.time <= spell.last
+      and row.inside is some(inside)
+      and inside <= 8
+  )
+}
+
+// A real outage may last for days, so it's only a stuck signal if the unit doesn't warm up.
+fn false_outages(rows: [Row]) -> List<Fault> {
+  proved require every j in 0..rows.size {
+    every i in 0..j { rows[i].time <= rows[j].time }
+  }
+
+  claim has_every_false_outage(result, rows, power_history(rows))
+  claim every fault in result { is_false_outage(fault, rows) }
+
+  samples = rows
+    .filter(row => row.compressor is not none)
+    .map(row => Sample { time: row.time, signal: signal_in(row, :compressor) })
+  prove samples == power_history(rows)
+
+  stuck_spells(samples)
+    .filter(spell => spell.signal == :compressor(:outage) and stays_cold(rows, spell))
+}
+
 // Each sensor is judged by all of its own values, whatever else is missing from their rows.
 pub fn find(log: Log) -> List<Fault> {
   claim every sensor: Sensor { has_every_fault_of(result, all_rows(log), sensor) }
@@ -312,13 +345,13 @@ pub fn find(log: Log) -> List<Fault> {
   claim has_every_false_outage(result, all_rows(log), power_history(all_rows(log)))
   claim every fault in result {
     is_real(fault, door_history(log))
+      or is_false_outage(fault, all_rows(log))
       or any sensor: Sensor { is_real_fault_of(fault, all_rows(log), sensor) }
   }
 
   rows = all_rows(log)
   door = log.door_marks.map(mark => Sample { time: mark.time, signal: :door(mark.door) })
-  faults_of(rows, :inside)
-    + faults_of(rows, :room)
-    + faults_of(rows, :compressor)
-    + stuck_spells(door)
+  of_sensors = faults_of(rows, :inside) + faults_of(rows, :room) + faults_of(rows, :compressor)
+  prove every sensor: Sensor { has_every_fault_of(of_sensors, rows, sensor) }
+  of_sensors + (false_outages(rows) + stuck_spells(door))
 }

@@ -63,8 +63,21 @@ test "a sensor that's still stuck when the log ends is an ongoing fault" {
   expect found[0].spoils_readings() == (signal != :door(:closed))
 }
 
-test "a long outage isn't a stuck compressor signal" {
-  expect find(with_signal(working_rows(), :compressor(:outage), hour(10), hour(200))).is_empty()
+// The inside is just above 8 °C from `first` on.
+fn warm_from(first: Moment) -> Rows {
+  var rows = working_rows()
+  for edit reading in rows.readings {
+    if reading.time >= first { reading.inside += 4.01 }
+  }
+
+  rows
+}
+
+test "a long outage isn't a stuck compressor signal, unless the inside is cold after three days" {
+  signal = Signal.compressor(:outage)
+  expect find(with_signal(warm_from(hour(82)), signal, hour(10), hour(200))).is_empty()
+  expect find(with_signal(warm_from(hour(82) + 10m), signal, hour(10), hour(200)))
+    == [Fault { signal, first: hour(10), last: hour(200), is_ongoing: false }]
 }
 
 test "a few equal readings that are far apart aren't a stuck sensor" {
@@ -125,7 +138,7 @@ test "a sensor with no usable value is stuck at its limit, and not before" {
 }
 
 test "door events between the readings of a long outage aren't a fault" {
-  var rows = working_rows()
+  var rows = warm_from(hour(0))
   for edit reading in rows.readings { reading.compressor = :outage }
   rows.door_marks += rows.door_marks.map(mark => DoorMark { ..mark, time: mark.time + 5m })
   expect find(Log("A", rows)).is_empty()

@@ -107,6 +107,7 @@ fn what_is_stuck(fault: Fault) -> Text {
   match fault.signal {
     :inside(value) => "inside sensor stuck at {celsius(value)}"
     :room(value) => "room sensor stuck at {celsius(value)}"
+    :compressor(:outage) => "compressor sensor stuck at outage, with the inside still cold,"
     :compressor(state) => "compressor or its sensor stuck {state}"
     :door(:open) => "door or its sensor stuck open"
     :door(:closed) => "door unused or its sensor stuck closed"

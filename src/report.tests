@@ -23,6 +23,7 @@ test "each kind of fault is put into words, whether or not it has ended" {
     (Signal.inside(4.4), "inside sensor stuck at 4.4 °C"),
     (Signal.room(24), "room sensor stuck at 24 °C"),
     (Signal.compressor(:on), "compressor or its sensor stuck on"),
+    (Signal.compressor(:outage), "compressor sensor stuck at outage, with the inside still cold,"),
     (Signal.door(:open), "door or its sensor stuck open"),
     (Signal.door(:closed), "door unused or its sensor stuck closed"),
     (Signal.missing(:compressor), "compressor sensor stuck with no usable value"),
