@@ -265,6 +265,15 @@ test "a signal that's stuck at outage, while the unit goes on cooling, isn't a r
   expect assessment.faults.map(fault => fault.signal) == [:compressor(:outage)]
 }
 
+test "an outage that the room sensor missed was still recorded" {
+  var rows = Fridge {}.rows()
+  rows.unusable = rows.readings
+    .filter(reading => reading.compressor == :outage)
+    .map(reading => logs.Row { ..reading.row(), room: none })
+  rows.readings.retain(reading => reading.compressor != :outage)
+  expect assess(Log("A", rows), 35).outcome == :refused(:unconfirmed)
+}
+
 // The rows, without those from `first` until `end`.
 fn with_gap(take rows: Rows, first: Moment, end: Moment) -> Log {
   rows.readings.retain(reading => not (first <= reading.time < end))
