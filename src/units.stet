@@ -76,6 +76,7 @@ spec fn Assessment.is_justified(self, log: Log, room: HotRoom) -> Bool {
       and holdover.is_cautious(promise.leak, fit.recent, fit.fitted, fit.checks)
     :refused(:stuck_sensor) => is_still_stuck(@faults)
     :refused(:no_outage) => not has_outage(log)
+      and every row in log.unusable { row.compressor != :outage }
     :refused(:too_few_days | :erratic) => @fit is none
     :refused(:out_of_date) => @fit is some(fit) and fit.is_out_of_date(log)
     :refused(:warmed_faster) => @fit is some(fit) and fit.is_contradicted()
