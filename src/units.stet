@@ -132,8 +132,9 @@ table refusal_of_fit_error(error: model.FitError) -> Refusal {
 
 fn refusal_of_log(log: Log, found: [Fault]) -> Refusal? {
   if found.any(fault => fault.is_ongoing and fault.spoils_readings()) { return :stuck_sensor }
-  if not log.readings.any(reading => reading.compressor == :outage) { return :no_outage }
-  none
+  is_outage_recorded = log.readings.any(reading => reading.compressor == :outage)
+    or log.unusable.any(row => row.compressor == :outage)
+  if is_outage_recorded { none } else { :no_outage }
 }
 
 fn refusal_of_fit(log: Log, fit: Fit) -> Refusal? {
