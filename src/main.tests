@@ -187,6 +187,13 @@ test "a bad log is refused with its place, and nothing is printed" with scenario
   })
 }
 
+test "a download that failed isn't passed over in silence" with scenarios {
+  with_tool(() => {
+    write_file("bad.csv", each("", "<html>404 Not Found</html>\n"))
+    expect run_command("one.csv bad.csv") == refusal(1, "bad.csv: the header has no column unit")
+  })
+}
+
 test "a missing file or a wrong command line exits with 2" with scenarios {
   with_tool(() => {
     expect run_command("x") == refusal(2, "\"x\": no such file or folder")
