@@ -194,6 +194,20 @@ test "a download that failed isn't passed over in silence" with scenarios {
   })
 }
 
+type Column = unit | time | inside_c | room_c | compressor | door | note
+
+test "a file with no rows is accepted just if its header has every column" (left_out: List<Column>)
+    with scenarios {
+  columns = Column.all.filter(column => not left_out.has(column))
+  is_log = left_out.all(column => column == :note)
+  with_tool(() => {
+    write_file("a.csv", columns.map(column => column.name).join(",") + each("", "\n", "\r\n\r\n"))
+    result = run_command(each("one.csv a.csv", "a.csv one.csv"))
+    expect result.exit_code == if is_log { 0 } else { 1 }
+    expect result.stdout.is_empty() == not is_log
+  })
+}
+
 test "a missing file or a wrong command line exits with 2" with scenarios {
   with_tool(() => {
     expect run_command("x") == refusal(2, "\"x\": no such file or folder")
