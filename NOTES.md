@@ -38,8 +38,8 @@
 - Temperatures are read to 0.01 °C. A row with a blank value, or a temperature outside -50 to 70 °C,
   is reported as a fault and counts as a gap, though its door is still read, and its other values
   still show whether their sensors are stuck. Such a gap neither splits nor ends a stuck spell.
-- A repeated row counts once. Two different readings of a unit for one time, or a line that can't be
-  parsed, stop the run with no report.
+- A repeated row counts once. Two different readings of a unit for one time, a line that can't be
+  parsed, or a file without the header, even an empty one, stop the run with no report.
 - A compressor may wait to restart, so the 30 minutes after an outage's last row aren't routine.
 - A day is usable if it has an hour of undisturbed rest, in a room that's warmer than the inside. A
   fit needs 5 such days, and a leak of more than three standard errors.

@@ -35,6 +35,17 @@ pub fn Fleet.add_line(edit self, edit file: csv.LineReader, line: [u8]) {
   }
 }
 
+// Call this at the end of a file. One with no rows could otherwise be anything, or be empty.
+pub fn check_header(file: csv.LineReader) {
+  for column in ["unit", "time", "inside_c", "room_c", "compressor", "door"] {
+    if not file.names.has(column) { fail missing_column(column) }
+  }
+}
+
+fn missing_column(column: Str) -> BadLine {
+  BadLine { message: "the header has no column {column}" }
+}
+
 fn Fleet.add_row(edit self, row: csv.LineReader) {
   unit = cell(row, "unit")
   if unit.is_empty() { fail BadLine { message: "the unit has no name" } }
@@ -59,7 +70,7 @@ fn Fleet.add_row(edit self, row: csv.LineReader) {
 }
 
 fn cell(row: csv.LineReader, column: Str) -> Str {
-  unicode.trim(row.get(column) else fail BadLine { message: "the header has no column {column}" })
+  unicode.trim(row.get(column) else fail missing_column(column))
 }
 
 // Returns none for a blank cell or an impossible temperature.

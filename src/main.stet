@@ -34,6 +34,8 @@ fn read_file(edit fleet: Fleet, file: cli.File) {
       io.Error(reason) => fail Failure.read_failed("{reason}")
     }
   }
+
+  log_files.check_header(rows) catch bad { fail Failure.bad_log("{file.path()}: {bad.message}") }
 }
 
 fn read_logs(files: [cli.File]) -> List<logs.Log> {
