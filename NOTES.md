@@ -14,6 +14,20 @@
 - **Is a sensor that gives nothing stuck?** A lost probe logs -127 or a blank, and either way nobody
   can see the unit. So both count as stuck, after as long as a real value would, and for the room
   and the compressor too.
+- **Should "stayed colder" be enough for a holdover?** An inside sensor that sticks for under 6 hours
+  of an outage looks like ice melting, which breaks rule 5. A simulated unit with a true 66 minutes
+  was promised 95 that way. Asking for a match would stop that, but ice-lined units would get none.
+- **When is `outage` a stuck signal?** Only once the inside is still cold after 3 days. A shorter
+  spell can pass for a recorded outage, and a unit that really stays cold that long gets a fault.
+- **Should an outage that can't be checked withhold the holdover?** One with a temperature missing
+  is passed over, and only its missing values are reported, even if the inside warmed far too fast.
+- **What if a unit couldn't stay cold on the hot day even with power?** Its holdover still starts
+  from as warm as its logs show. The fitted cooling could predict that start, which would often be
+  much warmer. Nor is there a warning for a room whose logs are hotter than `--hot-day`.
+- **Should readings count while the door's sensor is stuck closed?** They do, since the unit may be
+  a spare. Openings that it missed then enter the fit, which shortened a simulated holdover.
+- **How noisy are the real sensors?** One reading that's too warm fails a check. With 0.2 °C of noise,
+  or steps of 0.5 °C, about half of the healthy simulated units got no holdover for that reason.
 
 ## Rules that must always hold
 1. A reading taken while the door was open, or just after it closed, never enters the fit.
@@ -28,12 +42,12 @@
 - A sensor is stuck if 12 or more rows in a row give exactly one value: for 6 hours inside, 12 hours
   for the room, 3 days for a compressor that's on or off, and 6 hours for an open door. Those
   readings are left out. If it's still stuck when the log ends, the unit gets no holdover.
-- A compressor that says `outage` for 3 days is stuck if the inside is then at 8 °C or less.
-- A gap between a sensor's values counts for at most an hour of those times. An outage is such
-  a gap for the compressor's sensor, and is still checked.
 - A sensor whose value is blank or impossible for as many rows and as long is stuck in the same way.
   A row with all three values blank is a door event, but counts here as blank for both temperatures.
   So a door log that goes on after the readings end can withhold the holdover.
+- A gap between a sensor's values counts for at most an hour of its limit. An outage is such a gap
+  for a compressor that's on, off or blank, and is still checked.
+- A compressor that says `outage` for 3 days is stuck if the inside is then at 8 °C or less.
 - A door that stays closed for 30 days is reported too, but its readings are used.
 - Temperatures are read to 0.01 °C. A row with a blank value, or a temperature outside -50 to 70 °C,
   is reported as a fault and counts as a gap, though its door is still read, and its other values
@@ -41,6 +55,7 @@
 - A repeated row counts once. Two different readings of a unit for one time, a line that can't be
   parsed, or a file without the header, even an empty one, stop the run with no report.
 - A compressor may wait to restart, so the 30 minutes after an outage's last row aren't routine.
+  After an outage that left no rows, the wait passes for a rest, and can shorten the holdover to 0.
 - A day is usable if it has an hour of undisturbed rest, in a room that's warmer than the inside. A
   fit needs 5 such days, and a leak of more than three standard errors.
 - A unit gets no holdover if its log goes on for more than 7 days after its last usable day. Today's
