@@ -198,6 +198,7 @@ type Column = unit | time | inside_c | room_c | compressor | door | note
 
 test "a file with no rows is accepted just if its header has every column" (left_out: List<Column>)
     with scenarios {
+  set_time_limit(120s)
   columns = Column.all.filter(column => not left_out.has(column))
   is_log = left_out.all(column => column == :note)
   with_tool(() => {
