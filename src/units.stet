@@ -176,5 +176,15 @@ pub fn rank(all_logs: [Log], room: HotRoom) -> List<Assessment> {
 
   var ranked = all_logs.map(log => assess(log, room))
   ranked.sort_by(one => (one.minutes() is none, one.minutes() else 0, one.unit[..]))
+
+  // Leaving the names out of the order makes the proof much quicker.
+  prove every j in 0..ranked.size {
+    every i in 0..j {
+      if ranked[j].minutes() is some(later) {
+        ranked[i].minutes() is some(earlier) and earlier <= later
+      }
+    }
+  }
+
   ranked
 }
