@@ -1,7 +1,7 @@
 // These tests run the real main on a simulated machine.
 import server/scenarios { CommandResult, run_command, start_command, write_file }
 import ./local_time
-import ./simulated { Fridge, hour, to_csv }
+import ./simulated { Fridge, hour, quiet_fridge, to_csv }
 
 const header = "unit,time,inside_c,room_c,compressor,door\n"
 
@@ -114,6 +114,24 @@ test "sensors that are all blank for the last five days are faults, and nothing 
       Sensor faults
       A  inside sensor stuck with no usable value from 2026-03-16 00:00 to 2026-03-20 23:50, and still is
       A  room sensor stuck with no usable value from 2026-03-16 00:00 to 2026-03-20 23:50, and still is
+      """)
+  })
+}
+
+test "a coarse sensor on a unit that warms slowly isn't a fault" with scenarios {
+  fridge = Fridge {
+    ..quiet_fridge("Nyanza-1", days: 10, outage_hours: 12),
+    time_constant: 150.0,
+    cooling: 2.0,
+    inside_step: 0.5,
+  }
+
+  with_tool(() => {
+    write_file("log.csv", header + fridge.csv())
+    expect run_command("log.csv") == printed("""
+      Cautious holdover in a 35 °C room, until the inside passes 8 °C
+      Rank  Unit      Minutes     Holdover  Fitted up to  Outage checks
+         1  Nyanza-1      672  11 h 12 min  2026-06-10    1 matched
       """)
   })
 }

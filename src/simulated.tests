@@ -7,42 +7,66 @@ import ./logs { Celsius, Compressor, DoorMark, Log, Reading, Rows }
 
 pub data Fridge {
   unit: Text = "A",
+  first_day: Int = 0,  // how many days after 2026-03-01 the log begins
   days: Int = 20,
-  time_constant: F64 = 40.0,           // in hours, which is 1 / leak
-  final_leak_factor: F64 = 1.0,        // the leak changes steadily, to this many times what it was
-  seal_fails_on_day: Int? = none,      // from this day on, the leak is doubled
+  time_constant: F64 = 40.0,       // in hours, which is 1 / leak
+  final_leak_factor: F64 = 1.0,    // the leak changes steadily, to this many times what it was
+  seal_fails_on_day: Int? = none,  // from this day on, the next factor applies to the leak
+  seal_leak_factor: F64 = 2.0,
   outage_leak_factor: F64 = 1.0,       // anything but 1 is behavior that the model doesn't have
   cooling: F64 = 4.0,                  // in °C per hour
   cooling_fails_at_hour: Int? = none,  // from then on, the compressor runs but doesn't cool
   final_cooling_factor: F64 = 1.0,
   room_swing: F64 = 4.0,  // each day, the room goes this far above and below 24 °C
+  warmest_hour: Int = 6,
   final_room_shift: F64 = 0.0,
   outages: List<(Int, Int)> = [(10 * 24, 6)],  // the hour that each begins, and its length in hours
   // how long the compressor waits after an outage, as behind a stabilizer
   restart_minutes: Int = 0,
+  is_door_used: Bool = true,
+  reading_minutes: Int = 10,
+  inside_step: Celsius = 0.1,  // the smallest change that the inside sensor shows
+  noise: F64 = 0.04,           // each sensor's standard deviation, in °C
   seed: Int = 1,
+}
+
+// A unit with no noise and no door openings, logged every half hour from 2026-06-01. Its power
+// fails at 10:00 on the third day.
+pub fn quiet_fridge(unit: Str, days: Int, outage_hours: Int) -> Fridge {
+  Fridge {
+    unit,
+    first_day: 92,
+    days,
+    cooling: 3.0,
+    warmest_hour: 15,
+    outages: [(58, outage_hours)],
+    is_door_used: false,
+    reading_minutes: 30,
+    noise: 0.0,
+  }
 }
 
 pub fn hour(n: Int) -> Moment {
   (local_time.parse("2026-03-01 00:00") else panic("that's a time")) + n * 1h
 }
 
-// A sensor has noise, and reads in tenths of a degree.
-fn sense(truth: F64, edit rng: random.Rng) -> Celsius {
-  tenths = ((truth + 0.04 * rng.normal()) * 10.0).round().to_int() else panic("it's finite")
-  logs.Hundredths.units(tenths * 10)
+// A sensor has noise, and reads in whole steps.
+fn Fridge.sense(self, truth: F64, step: Celsius, edit rng: random.Rng) -> Celsius {
+  sensed = truth + @noise * rng.normal()
+  count = (sensed * (100.0 / F64(step.units))).round().to_int() else panic("it's finite")
+  logs.Hundredths.units(count * step.units)
 }
 
 // The thermostat keeps the inside between 3.5 and 5.5 °C. The door is opened three times a day.
 pub fn Fridge.rows(self) -> Rows {
   var rng = random.new(@seed), rows = Rows {}, inside = 4.5, warm_air = 0.0, state = Compressor.off
   var wait = 0
-  start = hour(0)
+  start = hour(24 * @first_day)
   for minute in 0..@days * 1440 {
     time = start + minute * 1m
     progress = F64(minute) / F64(@days * 1440)
-    room =
-      24.0 + @room_swing * (math.tau * F64(minute) / 1440.0).sin() + @final_room_shift * progress
+    phase = math.tau * F64(minute - 60 * (@warmest_hour - 6)) / 1440.0
+    room = 24.0 + @room_swing * phase.sin() + @final_room_shift * progress
     is_outage = @outages.any(((first, hours)) => first <= minute / 60 < first + hours)
     if is_outage {
       state = :outage
@@ -56,24 +80,24 @@ pub fn Fridge.rows(self) -> Rows {
       state = :off
     }
 
-    if minute % 1440 is 543 | 723 | 963 {
+    if @is_door_used and minute % 1440 is 543 | 723 | 963 {
       rows.door_marks.push(DoorMark { time, door: :open })
       warm_air = 4.0
       inside += 0.2
     }
 
-    if minute % 10 == 0 {
+    if minute % @reading_minutes == 0 {
       rows.door_marks.push(DoorMark { time, door: :closed })
       rows.readings.push(Reading {
         time,
-        inside: sense(inside + warm_air, edit rng),
-        room: sense(room, edit rng),
+        inside: @sense(inside + warm_air, @inside_step, edit rng),
+        room: @sense(room, 0.1, edit rng),
         compressor: state,
       })
     }
 
     var leak = (1.0 + (@final_leak_factor - 1.0) * progress) / @time_constant
-    if @seal_fails_on_day is some(day) and minute >= day * 1440 { leak *= 2.0 }
+    if @seal_fails_on_day is some(day) and minute >= day * 1440 { leak *= @seal_leak_factor }
     if is_outage { leak *= @outage_leak_factor }
     has_failed = @cooling_fails_at_hour is some(first) and minute >= first * 60
     cooling = if state == :on and not has_failed {
