@@ -118,6 +118,45 @@ test "sensors that are all blank for the last five days are faults, and nothing 
   })
 }
 
+// A unit whose leak is multiplied by `factor` for the last of its 14 days.
+fn csv_with_last_day(unit: Str, factor: F64) -> Text {
+  Fridge {
+    ..quiet_fridge(unit, days: 14, outage_hours: 4),
+    seal_fails_on_day: 13,
+    seal_leak_factor: factor,
+  }.csv()
+}
+
+test "a seal that failed yesterday is allowed for in full" with scenarios {
+  with_tool(() => {
+    // It would last 106 minutes.
+    write_file("log.csv", header + csv_with_last_day("Huye-1", 2.0))
+    expect run_command("log.csv") == printed("""
+      Cautious holdover in a 35 °C room, until the inside passes 8 °C
+      Rank  Unit    Minutes    Holdover  Fitted up to  Outage checks
+         1  Huye-1       97  1 h 37 min  2026-06-14    1 matched
+      """)
+  })
+}
+
+test "a last day only counts by itself if it leaks well above the fit" with scenarios {
+  fleet = [
+    csv_with_last_day("Gicumbi-1", 1.12),
+    csv_with_last_day("Kirehe-1", 1.22),
+    csv_with_last_day("Ngoma-1", 0.7),
+  ]
+  with_tool(() => {
+    write_file("log.csv", header + fleet.join(""))
+    expect run_command("log.csv") == printed("""
+      Cautious holdover in a 35 °C room, until the inside passes 8 °C
+      Rank  Unit       Minutes    Holdover  Fitted up to  Outage checks
+         1  Kirehe-1       159  2 h 39 min  2026-06-14    1 matched
+         2  Gicumbi-1      183  3 h 03 min  2026-06-14    1 matched
+         3  Ngoma-1        184  3 h 04 min  2026-06-14    1 matched
+      """)
+  })
+}
+
 test "a coarse sensor on a unit that warms slowly isn't a fault" with scenarios {
   fridge = Fridge {
     ..quiet_fridge("Nyanza-1", days: 10, outage_hours: 12),
