@@ -1,5 +1,5 @@
 import ./logs { Celsius, Rows }
-import ./simulated { Fridge, hour }
+import ./simulated { Fridge, hour, quiet_fridge }
 
 fn minutes_of(log: Log, room: HotRoom = 35) -> Int {
   assess(log, room).minutes() else panic("it should have a holdover")
@@ -88,9 +88,9 @@ test "a seal that failed three days ago shortens the holdover, and is flagged" {
   expect assess(log, 35).worsening is not none
 }
 
-type DaysAgo = Int where 3 <= it <= 14
+type DaysAgo = Int where 1 <= it <= 14
 
-test "a seal that failed three or more days ago is allowed for" (
+test "a seal that failed a day or more ago is allowed for" (
   time_constant: TimeConstant,
   days_ago: DaysAgo,
   room: Room,
@@ -107,6 +107,27 @@ test "a seal that failed three or more days ago is allowed for" (
 
   promised = minutes_of(fridge.log(), logs.Hundredths.units(room * 100))
   expect promised <= true_minutes(2.0 / fridge.time_constant, F64(room))
+}
+
+type Jump = Int where 125 <= it <= 300
+
+test "however far the leak jumped yesterday, the holdover isn't longer than the truth" (
+  time_constant: TimeConstant,
+  jump: Jump,
+  room: Room,
+) {
+  set_time_limit(120s)
+  fridge = Fridge {
+    ..quiet_fridge("A", days: 14, outage_hours: 24),
+    time_constant: F64(time_constant),
+    cooling: 8.0,
+    seal_fails_on_day: 13,
+    seal_leak_factor: F64(jump) / 100.0,
+    reading_minutes: 5,
+  }
+
+  promised = minutes_of(fridge.log(), logs.Hundredths.units(room * 100))
+  expect promised <= true_minutes(fridge.seal_leak_factor / fridge.time_constant, F64(room))
 }
 
 // This is where the caution stops. If these figures change, so must README.md's.
