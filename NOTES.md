@@ -8,9 +8,6 @@
 - **How long is "just after" a door opening?** It's taken to be 30 minutes from the closing.
 - **What if the model fails its check?** If a unit warmed faster than predicted in any outage, it
   gets no holdover. If it stayed colder, as an ice-lined unit may, it still gets one.
-- **How soon must a failed seal count?** It takes 3 usable days, and until then the holdover can be
-  too long, which breaks rule 4 (README.md has figures). Judging by the last day alone would cut
-  that to one, but one day's noise would then shorten holdovers and reorder the ranking.
 - **Is a sensor that gives nothing stuck?** A lost probe logs -127 or a blank, and either way nobody
   can see the unit. So both count as stuck, after as long as a real value would, and for the room
   and the compressor too.
@@ -36,6 +33,8 @@
 4. Holdover errs on the short side, and is rounded down to whole minutes.
 5. A stuck sensor is reported as a fault, and never passes for a fridge that stays cold.
 6. Every unit in the logs is in the report, and the one that would warm up first is ranked first.
+7. If a unit's last usable day leaks 15% or more above its fit, its holdover is no longer than that
+   day's leak allows.
 
 ## Other rules
 - A door is open from a row that says so until a later row says that it's closed.
@@ -66,8 +65,9 @@
 - A day's peak is its warmest reading while the compressor rests, or has run undisturbed for 2 hours
   with no net cooling. Holdover starts from the second warmest peak since the fit's first day, or
   from the cooler of the last two such readings if that's warmer. It's 0 from 8 °C or more.
-- The routine leak is the larger of the fit plus three standard errors, and the last 3 usable days'
-  own. If an outage leaked more than the fit of its time, the routine leak is scaled up to match.
+- The routine leak is the largest of the fit plus three standard errors, the last 3 usable days' own,
+  and the last one's own if that's 15% or more above the fit. If an outage leaked more than the fit
+  of its time, the routine leak is scaled up to match.
 - An old outage still limits the holdover, or withholds it. After a repair, pass only the newer logs.
 - Insulation is flagged if the last 14 usable days leak 15% more than an earlier period, or the last
   3 leak 50% more, by over three standard errors. A short log is split in half, and needs 10 days.

@@ -10,6 +10,9 @@ pub type HotRoom = logs.Hundredths where 9 <= it <= 70
 // This allows for what the model leaves out, such as a wall that leaks more on a hotter day.
 const leak_margin = 1.1
 
+// One day is noisy, so the last one only counts by itself if it leaks this many times the fit.
+const min_last_day_growth = 1.15
+
 // How long the model takes to warm from `start` to 8 °C, with nothing rounded to a minute.
 spec fn exact_minutes(start: Celsius, room: HotRoom, leak: F64) -> F64 {
   from = F64(start.units) / 100.0
@@ -34,8 +37,8 @@ pub spec fn is_cautious_start(start: Celsius, seen: Peaks) -> Bool {
     and (start == seen.latest or seen.daily.count(peak => peak >= start) >= 2)
 }
 
-// The leak is at least 10% above what the fit, the last 3 days and each outage point to. It's as far
-// above the last day's own, if that's 15% or more above the fit.
+// The leak is at least 10% above what the fit, the last 3 days and each outage point to. It's as
+// far above the last day's own, if that's 15% or more above the fit.
 pub spec fn is_cautious(leak: F64, recent: [Day], fitted: Model, checks: [Check]) -> Bool {
   last_day = model.mean_leak(recent.last_items(1))
   not (leak < (fitted.leak + 3.0 * fitted.leak_error) * 1.1)
@@ -92,10 +95,13 @@ fn cautious_leak(recent: [Day], fitted: Model, checks: [Check]) -> F64 {
 
   claim is_cautious(result, recent, fitted, checks)
 
-  routine = max(
+  var routine = max(
     fitted.leak + model.standard_errors * fitted.leak_error,
     model.mean_leak(recent.last_items(model.latest_days)),
   )
+  last_day = model.mean_leak(recent.last_items(1))
+  if last_day >= min_last_day_growth * fitted.leak { routine = max(routine, last_day) }
+
   var worst = routine
   for at, one in checks {
     invariant worst.is_nan() or worst >= routine

@@ -1,3 +1,6 @@
+import ./simulated { daily_rests }
+import ./steps
+
 type TimeConstant = Int where 2 <= it <= 300
 
 // The claims share the formula for the minutes with the code. This puts them back into the heat
@@ -16,4 +19,12 @@ test "the inside is still cold when the holdover ends, and too warm a minute lat
 
   expect fitted.warmed(degrees(start), degrees(room), F64(minutes) / 60.0) <= 8.0
   expect fitted.warmed(degrees(start), degrees(room), F64(minutes + 1) / 60.0) > 8.0
+}
+
+test "the last day counts by itself from 15% above the fit, and changes nothing below that" {
+  // Over these 14 days, a last rise of 1.163 is just 15% above the mean.
+  (last, routine_rise): (Celsius, F64) = each((1.17, 1.17), (1.16, (1.0 + 1.0 + 1.16) / 3.0))
+  rises: List<Celsius> = List.filled(13, 1)
+  days = model.usable_days(steps.screen(daily_rests(rises + [last]), []).routine)
+  expect cautious_leak(days, model.fit(days), []).is_near(1.1 * routine_rise / 20.0, 1e-9)
 }

@@ -122,7 +122,7 @@ test "sensors that are all blank for the last five days are faults, and nothing 
 fn csv_with_last_day(unit: Str, factor: F64) -> Text {
   Fridge {
     ..quiet_fridge(unit, days: 14, outage_hours: 4),
-    seal_fails_on_day: 13,
+    seal_fails_at_hour: 13 * 24,
     seal_leak_factor: factor,
   }.csv()
 }

@@ -9,9 +9,9 @@ pub data Fridge {
   unit: Text = "A",
   first_day: Int = 0,  // how many days after 2026-03-01 the log begins
   days: Int = 20,
-  time_constant: F64 = 40.0,       // in hours, which is 1 / leak
-  final_leak_factor: F64 = 1.0,    // the leak changes steadily, to this many times what it was
-  seal_fails_on_day: Int? = none,  // from this day on, the next factor applies to the leak
+  time_constant: F64 = 40.0,        // in hours, which is 1 / leak
+  final_leak_factor: F64 = 1.0,     // the leak changes steadily, to this many times what it was
+  seal_fails_at_hour: Int? = none,  // from then on, the next factor applies to the leak
   seal_leak_factor: F64 = 2.0,
   outage_leak_factor: F64 = 1.0,       // anything but 1 is behavior that the model doesn't have
   cooling: F64 = 4.0,                  // in °C per hour
@@ -97,7 +97,7 @@ pub fn Fridge.rows(self) -> Rows {
     }
 
     var leak = (1.0 + (@final_leak_factor - 1.0) * progress) / @time_constant
-    if @seal_fails_on_day is some(day) and minute >= day * 1440 { leak *= @seal_leak_factor }
+    if @seal_fails_at_hour is some(first) and minute >= first * 60 { leak *= @seal_leak_factor }
     if is_outage { leak *= @outage_leak_factor }
     has_failed = @cooling_fails_at_hour is some(first) and minute >= first * 60
     cooling = if state == :on and not has_failed {

@@ -83,7 +83,7 @@ test "an outage that was better than predicted doesn't lengthen the holdover" {
 }
 
 test "a seal that failed three days ago shortens the holdover, and is flagged" {
-  log = Fridge { days: 40, seal_fails_on_day: 37 }.log()
+  log = Fridge { days: 40, seal_fails_at_hour: 37 * 24 }.log()
   expect minutes_of(log) <= true_minutes(2.0 / 40.0, 35.0)
   expect assess(log, 35).worsening is not none
 }
@@ -100,7 +100,7 @@ test "a seal that failed a day or more ago is allowed for" (
   fridge = Fridge {
     days: 24,
     time_constant: F64(time_constant),
-    seal_fails_on_day: 24 - days_ago,
+    seal_fails_at_hour: (24 - days_ago) * 24,
     outages: [(24, 30)],
     seed,
   }
@@ -121,7 +121,7 @@ test "however far the leak jumped yesterday, the holdover isn't longer than the 
     ..quiet_fridge("A", days: 14, outage_hours: 24),
     time_constant: F64(time_constant),
     cooling: 8.0,
-    seal_fails_on_day: 13,
+    seal_fails_at_hour: 13 * 24,
     seal_leak_factor: F64(jump) / 100.0,
     reading_minutes: 5,
   }
@@ -130,12 +130,17 @@ test "however far the leak jumped yesterday, the holdover isn't longer than the 
   expect promised <= true_minutes(fridge.seal_leak_factor / fridge.time_constant, F64(room))
 }
 
+test "an old outage that was worse than predicted counts against yesterday's leak too" {
+  fridge = Fridge { seal_fails_at_hour: 19 * 24, outage_leak_factor: 1.25 }
+  expect minutes_of(fridge.log()) <= true_minutes(2.0 * 1.25 / 40.0, 35.0)
+}
+
 // This is where the caution stops. If these figures change, so must README.md's.
-test "a seal that failed in the last two days is only partly allowed for" {
+test "a seal that failed partway through the last day is only partly allowed for" {
   promised =
-    [1, 2, 3].map(days_ago => minutes_of(Fridge { seal_fails_on_day: 20 - days_ago }.log()))
+    [6, 12, 24, 48, 72].map(hours => minutes_of(Fridge { seal_fails_at_hour: 480 - hours }.log()))
   expect true_minutes(2.0 / 40.0, 35.0) == 106
-  expect promised == [140, 110, 94]
+  expect promised == [150, 135, 90, 91, 94]
 }
 
 test "a unit that already runs too warm has a holdover of zero" {
