@@ -1,7 +1,7 @@
 // These tests run the real main on a simulated machine.
 import server/scenarios { CommandResult, run_command, start_command, write_file }
 import ./local_time
-import ./simulated { Fridge, hour, quiet_fridge, to_csv }
+import ./simulated { Fridge, hour, quiet_fridge, to_csv, with_frozen_inside }
 
 const header = "unit,time,inside_c,room_c,compressor,door\n"
 
@@ -153,6 +153,52 @@ test "a last day only counts by itself if it leaks well above the fit" with scen
          1  Kirehe-1       159  2 h 39 min  2026-06-14    1 matched
          2  Gicumbi-1      183  3 h 03 min  2026-06-14    1 matched
          3  Ngoma-1        184  3 h 04 min  2026-06-14    1 matched
+      """)
+  })
+}
+
+// The unit's log, with its inside sensor frozen between these times of day on 2026-06-03.
+fn csv_with_freeze(fridge: Fridge, first: Duration, last: Duration) -> Text {
+  day = hour(24 * fridge.first_day + 48)
+  to_csv(fridge.unit, with_frozen_inside(fridge.rows(), day + first, day + last))
+}
+
+test "a sensor that froze in the only outage is a fault, and nothing is promised" with scenarios {
+  // It would last 132 minutes.
+  fridge = Fridge { ..quiet_fridge("Rubavu-1", days: 7, outage_hours: 6), outage_leak_factor: 1.6 }
+  with_tool(() => {
+    write_file("log.csv", header + csv_with_freeze(fridge, 11.5h, 15.5h))
+    expect run_command("log.csv") == printed("""
+      No holdover promised (these may warm up sooner than any ranked unit)
+      Rubavu-1  no outage showed enough undisturbed warming to check the model
+
+      Sensor faults
+      Rubavu-1  inside sensor stuck or held by ice at 6.6 °C from 2026-06-03 11:30 to 2026-06-03 15:30
+      """)
+  })
+}
+
+test "a frozen sensor neither undoes another outage's match nor hides fast warming" with scenarios {
+  twice = Fridge {
+    ..quiet_fridge("Musanze-1", days: 7, outage_hours: 6),
+    outages: [(58, 6), (106, 4)],
+  }
+
+  fast = Fridge { ..quiet_fridge("Rusizi-1", days: 7, outage_hours: 6), outage_leak_factor: 1.6 }
+  fleet = [csv_with_freeze(twice, 12h, 15.5h), csv_with_freeze(fast, 11h, 13.5h)]
+  with_tool(() => {
+    write_file("log.csv", header + fleet.join(""))
+    expect run_command("log.csv") == printed("""
+      Cautious holdover in a 35 °C room, until the inside passes 8 °C
+      Rank  Unit       Minutes    Holdover  Fitted up to  Outage checks
+         1  Musanze-1      188  3 h 08 min  2026-06-07    1 matched, 1 inconclusive
+
+      No holdover promised (these may warm up sooner than any ranked unit)
+      Rusizi-1  it warmed faster than predicted in an outage
+
+      Sensor faults
+      Musanze-1  inside sensor stuck or held by ice at 6.5 °C from 2026-06-03 12:00 to 2026-06-03 15:30
+      Rusizi-1   inside sensor stuck or held by ice at 6.2 °C from 2026-06-03 11:00 to 2026-06-03 13:30
       """)
   })
 }

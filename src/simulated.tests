@@ -145,3 +145,13 @@ pub fn daily_rests(rises: [Celsius], length: Duration = 1h, gap: Celsius = 20) -
 
   Log("A", rows)
 }
+
+// The inside sensor repeats what it read at `first`, up to and including `last`.
+pub fn with_frozen_inside(take rows: Rows, first: Moment, last: Moment) -> Rows {
+  held = rows.readings.first_where(one => one.time == first)?.inside else panic("it was read then")
+  for edit reading in rows.readings {
+    if first <= reading.time <= last { reading.inside = held }
+  }
+
+  rows
+}
