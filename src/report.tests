@@ -1,5 +1,5 @@
 import ./faults { Signal }
-import ./simulated { Fridge, hour }
+import ./simulated { Fridge, hour, quiet_fridge, with_frozen_inside }
 import ./units { Refusal }
 
 fn refused(unit: Str, reason: Refusal, take found: List<Fault>) -> Assessment {
@@ -64,4 +64,32 @@ test "a unit that has a holdover still has its past faults listed" {
 test "the details give a check that failed its own verdict" {
   (outage_leak_factor, words) = each((1.6, "warmed faster"), (0.5, "stayed colder"))
   expect details(units.assess(Fridge { outage_leak_factor }.log(), 35)).ends_with("  {words}\n")
+}
+
+type TimeConstant = Int where 12 <= it <= 60
+type FirstReading = Int where 0 <= it <= 44
+type FrozenSteps = Int where 3 <= it <= 30
+
+test "a sensor that hides real warming is reported, and its outage earns no holdover" (
+  time_constant: TimeConstant,
+  first_reading: FirstReading,
+  frozen_steps: FrozenSteps,
+) {
+  set_time_limit(120s)
+  rows = Fridge {
+    ..quiet_fridge("A", days: 7, outage_hours: 8),
+    time_constant: F64(time_constant),
+    reading_minutes: 10,
+  }.rows()
+
+  outage = rows.readings.filter(reading => reading.compressor == :outage)
+  first = outage[first_reading]
+  last = outage[min(first_reading + frozen_steps, outage.size - 1)]
+  assessment = units.assess(logs.Log("A", with_frozen_inside(rows, first.time, last.time)), 35)
+  is_reported = lines_of([assessment]).any(line => line.starts_with("A inside sensor stuck"))
+
+  // Between these limits, it depends on the sensor's rounding.
+  hidden_rise = last.inside - first.inside
+  if hidden_rise >= 1.2 { expect is_reported and assessment.minutes() is none }
+  if hidden_rise <= 0.7 { expect not is_reported and assessment.minutes() is not none }
 }
