@@ -11,9 +11,6 @@
 - **Is a sensor that gives nothing stuck?** A lost probe logs -127 or a blank, and either way nobody
   can see the unit. So both count as stuck, after as long as a real value would, and for the room
   and the compressor too.
-- **Should "stayed colder" be enough for a holdover?** An inside sensor that sticks for under 6 hours
-  of an outage looks like ice melting, which breaks rule 5. A simulated unit with a true 66 minutes
-  was promised 95 that way. Asking for a match would stop that, but ice-lined units would get none.
 - **When is `outage` a stuck signal?** Only once the inside is still cold after 3 days. A shorter
   spell can pass for a recorded outage, and a unit that really stays cold that long gets a fault.
 - **Should an outage that can't be checked withhold the holdover?** One with a temperature missing
@@ -35,6 +32,7 @@
 6. Every unit in the logs is in the report, and the one that would warm up first is ranked first.
 7. If a unit's last usable day leaks 15% or more above its fit, its holdover is no longer than that
    day's leak allows.
+8. A stretch of an outage with a frozen run never supports a holdover, and is always reported.
 
 ## Other rules
 - A door is open from a row that says so until a later row says that it's closed.
@@ -62,6 +60,13 @@
 - A door opening or a gap splits an outage into stretches, which are checked separately.
 - A prediction matches if every reading is within 0.5 °C plus 15% of the predicted rise. It only
   supports the model if the inside rose by 1 °C, in a room that averaged 5 °C warmer than the inside.
+- In a checked stretch, a whole run of readings with exactly one inside value is frozen if it has 4
+  or more, and the check's model, started from that value, predicts a rise of 1 °C by its last.
+- A stretch with a frozen run is "inconclusive" unless it warmed faster. Its leak can still shorten
+  the holdover, and another stretch can still support the model.
+- Each stretch's first frozen run is a fault, "stuck or held by ice", whatever the verdict. These go
+  in order of time, after the unit's other stuck sensors and before its missing values. They never
+  end in "and still is", and withhold nothing by themselves.
 - A day's peak is its warmest reading while the compressor rests, or has run undisturbed for 2 hours
   with no net cooling. Holdover starts from the second warmest peak since the fit's first day, or
   from the cooler of the last two such readings if that's warmer. It's 0 from 8 °C or more.

@@ -1,6 +1,6 @@
 // Checks the model by predicting past outages, which it was never fitted to.
 import ./local_time
-import ./logs { degrees }
+import ./logs { Celsius, degrees }
 import ./model { Day, Model }
 import ./steps { Step }
 
@@ -17,6 +17,14 @@ const min_room_gap = 5.0
 const tolerance = 0.5
 const tolerance_share = 0.15
 
+// A run of one inside value is frozen if it has this many readings, and should have risen by this
+// many °C. A coarse sensor on a unit that warms slowly repeats itself too, but hides less.
+const min_frozen_readings = 4
+const min_hidden_rise = 1.0
+
+// The inside read this from `first` to `last`. The logs can't tell a stuck sensor from melting ice.
+pub data FrozenRun { inside: Celsius, first: Moment, last: Moment }
+
 pub type Verdict = matched | stayed_colder | warmed_faster | inconclusive
 
 // One unbroken stretch of an outage, and how well it was predicted. Temperatures are in °C.
@@ -28,6 +36,7 @@ pub data Check {
   verdict: Verdict,
   fitted_leak: F64,     // the leak of the model that made the prediction
   observed_leak: F64?,  // the leak that the outage itself showed, if it warmed enough to tell
+  frozen: FrozenRun?,   // the stretch's first
 }
 
 pub fn Check.supports_model(self) -> Bool { @verdict is :matched | :stayed_colder }
@@ -40,17 +49,76 @@ spec fn is_checked_at(checks: [Check], outage_steps: [Step], at: Int) -> Bool {
     and (not is_last or any one in checks { one.last == step.end.time })
 }
 
-// Insulation changes, so each outage is predicted by a fit to the routine days around it. If those
-// can't be fitted, `latest` predicts it, so that no outage goes unchecked.
+// The steps from `first` until `end` follow on from each other, and no others join them.
+spec fn is_stretch(outage_steps: [Step], first: Int, end: Int) -> Bool {
+  0 <= first < end <= outage_steps.size
+    and (every at in first + 1..end {
+      outage_steps[at].start.time == outage_steps[at - 1].end.time
+    })
+    and (first == 0 or outage_steps[first].start.time != outage_steps[first - 1].end.time)
+    and (end == outage_steps.size or outage_steps[end].start.time != outage_steps[end - 1].end.time)
+}
+
+// The steps from `first` until `end` join a whole run of 4 or more readings with one inside value,
+// over which the model predicts a rise of 1 °C or more.
+spec fn is_frozen(stretch: [Step], fitted: Model, first: Int, end: Int) -> Bool {
+  0 <= first
+    and first + 3 <= end <= stretch.size
+    and (every at in first..end { stretch[at].end.inside == stretch[at].start.inside })
+    and (first == 0 or stretch[first - 1].end.inside != stretch[first - 1].start.inside)
+    and (end == stretch.size or stretch[end].end.inside != stretch[end].start.inside)
+    and predicted_rise(stretch[first].start.inside, stretch[first..end], fitted) >= 1.0
+}
+
+spec fn is_none_frozen_before(stretch: [Step], fitted: Model, limit: Int) -> Bool {
+  every first in 0..limit {
+    every end in 0..=stretch.size { not is_frozen(stretch, fitted, first, end) }
+  }
+}
+
+spec fn is_first_frozen_run(found: FrozenRun?, stretch: [Step], fitted: Model) -> Bool {
+  run = found else return is_none_frozen_before(stretch, fitted, stretch.size)
+  any end in 0..=stretch.size {
+    any first in 0..end {
+      is_frozen(stretch, fitted, first, end)
+        and is_none_frozen_before(stretch, fitted, first)
+        and run.inside == stretch[first].start.inside
+        and run.first == stretch[first].start.time
+        and run.last == stretch[end - 1].end.time
+    }
+  }
+}
+
+// The check is of a whole stretch, and has its first frozen run, or none just if there's none.
+spec fn Check.has_its_frozen_run(self, outage_steps: [Step], days: [Day], latest: Model) -> Bool {
+  any end in 0..=outage_steps.size {
+    any first in 0..end {
+      is_stretch(outage_steps, first, end)
+        and @first == outage_steps[first].start.time
+        and is_first_frozen_run(@frozen, outage_steps[first..end], model_at(@first, days, latest))
+    }
+  }
+}
+
 pub fn check_all(outage_steps: [Step], days: [Day], latest: Model) -> List<Check> {
   claim result.is_empty() == outage_steps.is_empty()
 
   // No stretch goes unchecked: wherever one begins or ends, so does a check.
   claim every at in 0..outage_steps.size { is_checked_at(result, outage_steps, at) }
 
+  // A stretch's first frozen run is always found, and then the stretch supports nothing.
+  claim every one in result { one.has_its_frozen_run(outage_steps, days, latest) }
+  claim every one in result {
+    if one.frozen is not none { one.verdict is :inconclusive | :warmed_faster }
+  }
+
   var checks = List<Check>(), start = 0
   for at, step in outage_steps {
+    invariant every one in checks { one.has_its_frozen_run(outage_steps, days, latest) }
     invariant every done in 0..start { is_checked_at(checks, outage_steps, done) }
+    invariant start == 0
+      or start == outage_steps.size
+      or outage_steps[start].start.time != outage_steps[start - 1].end.time
     invariant every i in start..at {
       i + 1 < outage_steps.size and outage_steps[i + 1].start.time == outage_steps[i].end.time
     }
@@ -58,12 +126,26 @@ pub fn check_all(outage_steps: [Step], days: [Day], latest: Model) -> List<Check
     // A door opening or a gap breaks an outage into stretches.
     if outage_steps.get(at + 1) is some(next) and next.start.time == step.end.time { continue }
     stretch = outage_steps[start..=at]
-    fitted = model.fit(days_around(days, stretch[0].start.time)) catch _ { latest }
-    checks.push(check_stretch(stretch, fitted))
+    checked = check_stretch(stretch, model_at(stretch[0].start.time, days, latest))
+    prove is_stretch(outage_steps, start, at + 1)
+    prove checked.first == outage_steps[start].start.time
+    prove is_first_frozen_run(
+      checked.frozen,
+      outage_steps[start..at + 1],
+      model_at(checked.first, days, latest),
+    )
+    prove checked.has_its_frozen_run(outage_steps, days, latest)
+    checks.push(checked)
     start = at + 1
   }
 
   checks
+}
+
+// Insulation changes, so each outage is predicted by a fit to the routine days around it. If those
+// can't be fitted, `latest` predicts it, so that no outage goes unchecked.
+fn model_at(moment: Moment, days: [Day], latest: Model) -> Model {
+  model.fit(days_around(days, moment)) catch _ { latest }
 }
 
 fn days_around(days: [Day], moment: Moment) -> [Day] {
@@ -74,6 +156,10 @@ fn days_around(days: [Day], moment: Moment) -> [Day] {
 
 // The prediction is given the first inside reading and the room's readings, and nothing else.
 fn check_stretch(stretch: [Step], fitted: Model) -> Check {
+  claim result.first == stretch[0].start.time and result.last == stretch[stretch.size - 1].end.time
+  claim is_first_frozen_run(result.frozen, stretch, fitted)
+  claim if result.frozen is not none { result.verdict is :inconclusive | :warmed_faster }
+
   initial = degrees(stretch[0].start.inside)
   var predicted = initial, was_warmer = false, was_colder = false
   for step in stretch {
@@ -86,22 +172,70 @@ fn check_stretch(stretch: [Step], fitted: Model) -> Check {
 
   end = stretch[stretch.size - 1].end
   leak = observed_leak(stretch)
+  frozen = first_frozen_run(stretch, fitted)
   Check {
     first: stretch[0].start.time,
     last: end.time,
     observed_rise: degrees(end.inside) - initial,
     predicted_rise: predicted - initial,
-    verdict: judge(was_warmer, leak is not none, was_colder),
+    verdict: judge(was_warmer, frozen is not none, leak is not none, was_colder),
     fitted_leak: fitted.leak,
     observed_leak: leak,
+    frozen,
   }
 }
 
-table judge(was_warmer: Bool, warmed_enough: Bool, was_colder: Bool) -> Verdict {
-  true  | _     | _     => :warmed_faster
-  false | false | _     => :inconclusive
-  false | true  | true  => :stayed_colder
-  false | true  | false => :matched
+table judge(was_warmer: Bool, was_frozen: Bool, warmed_enough: Bool, was_colder: Bool) -> Verdict {
+  true  | _     | _     | _     => :warmed_faster
+  false | true  | _     | _     => :inconclusive
+  false | false | false | _     => :inconclusive
+  false | false | true  | true  => :stayed_colder
+  false | false | true  | false => :matched
+}
+
+fn first_frozen_run(stretch: [Step], fitted: Model) -> FrozenRun? {
+  claim is_first_frozen_run(result, stretch, fitted)
+
+  var start = 0
+  for at, step in stretch {
+    // The steps from `start` until `at` are the run so far.
+    invariant is_none_frozen_before(stretch, fitted, start)
+    invariant every i in start..at { stretch[i].end.inside == stretch[i].start.inside }
+    invariant start == at
+      or (at < stretch.size and stretch[at].end.inside == stretch[at].start.inside)
+    invariant start == 0
+      or start == stretch.size
+      or stretch[start - 1].end.inside != stretch[start - 1].start.inside
+      or stretch[start].end.inside != stretch[start].start.inside
+
+    if step.end.inside != step.start.inside {
+      start = at + 1
+      continue
+    }
+
+    if stretch.get(at + 1) is some(next) and next.end.inside == next.start.inside { continue }
+    run = stretch[start..=at]
+    inside = run[0].start.inside
+    if run.size + 1 >= min_frozen_readings
+        and predicted_rise(inside, run, fitted) >= min_hidden_rise {
+      return FrozenRun { inside, first: run[0].start.time, last: step.end.time }
+    }
+
+    start = at + 1
+  }
+
+  none
+}
+
+// How much the model warms over these steps, starting from `inside`.
+fn predicted_rise(inside: Celsius, run: [Step], fitted: Model) -> F64 {
+  initial = degrees(inside)
+  var predicted = initial
+  for step in run {
+    predicted = fitted.warmed(predicted, step.mean_room(), step.hours())
+  }
+
+  predicted - initial
 }
 
 // Holdover only depends on the warming up to the cold limit. So this stops measuring there, as long

@@ -94,6 +94,13 @@ fn sensor_faults(ranked: [Assessment]) -> Text {
       ])
     }
 
+    if one.fit is some(fit) {
+      for run in fit.checks.filter_map(checked => checked.frozen) {
+        what = "inside sensor stuck or held by ice at {celsius(run.inside)}"
+        rows.push([one.unit, "{what} from {period(run.first, run.last)}"])
+      }
+    }
+
     if one.unusable.first() is some(first) and one.unusable.last() is some(last) {
       count = one.unusable.size.with_noun("row", "rows")
       rows.push([one.unit, "missing or impossible values in {count} from {period(first, last)}"])

@@ -66,6 +66,33 @@ test "the details give a check that failed its own verdict" {
   expect details(units.assess(Fridge { outage_leak_factor }.log(), 35)).ends_with("  {words}\n")
 }
 
+test "frozen runs go in order, between the stuck sensors and the missing values" {
+  // The door opens at 09:03, which splits the first outage. The log ends during the second,
+  // whose reading at 20:50 happens to be the frozen value too.
+  var rows = Fridge { time_constant: 30.0, outages: [(243, 12), (474, 6)] }.rows()
+  for (first, last) in [
+    (hour(246), hour(249)),
+    (hour(249) + 50m, hour(252)),
+    (hour(477), hour(480)),
+  ] {
+    rows = with_frozen_inside(rows, first, last)
+  }
+
+  for edit reading in rows.readings {
+    if hour(300) <= reading.time <= hour(324) { reading.room = 30 }
+  }
+
+  rows.unusable.push(logs.Row { time: hour(1) + 1m, inside: none, room: 24, compressor: :off })
+  expect lines_of([units.assess(logs.Log("A", rows), 35)]).last_items(6) == [
+    "Sensor faults",
+    "A room sensor stuck at 30 °C from 2026-03-13 12:00 to 2026-03-14 12:00",
+    "A inside sensor stuck or held by ice at 6.3 °C from 2026-03-11 06:00 to 2026-03-11 09:00",
+    "A inside sensor stuck or held by ice at 8.9 °C from 2026-03-11 09:50 to 2026-03-11 12:00",
+    "A inside sensor stuck or held by ice at 5.8 °C from 2026-03-20 20:50 to 2026-03-20 23:50",
+    "A missing or impossible values in 1 row from 2026-03-01 01:01 to 2026-03-01 01:01",
+  ]
+}
+
 type TimeConstant = Int where 12 <= it <= 60
 type FirstReading = Int where 0 <= it <= 44
 type FrozenSteps = Int where 3 <= it <= 30

@@ -1,5 +1,5 @@
 import ./logs { Celsius, Rows }
-import ./simulated { Fridge, hour, quiet_fridge }
+import ./simulated { Fridge, hour, quiet_fridge, with_frozen_inside }
 
 fn minutes_of(log: Log, room: HotRoom = 35) -> Int {
   assess(log, room).minutes() else panic("it should have a holdover")
@@ -260,6 +260,14 @@ test "a sensor that was stuck through the only outage doesn't pass for a cold un
   (first, last) = each((hour(230), hour(250)), (hour(240) + 10m, hour(246)))
   assessment = assess(with_inside(Fridge {}.rows(), 4.55, first, last), 35)
   expect assessment.outcome == :refused(:unconfirmed)
+}
+
+// This is where the caution stops. If these figures change, so must README.md's.
+test "a sensor that freezes for the last 90 minutes of a short outage isn't noticed" {
+  fridge = Fridge { ..quiet_fridge("A", days: 7, outage_hours: 4), outage_leak_factor: 1.4 }
+  last = hour(24 * fridge.first_day + 62) - 30m
+  expect true_minutes(1.4 / 40.0, 35.0) == 151
+  expect minutes_of(Log("A", with_frozen_inside(fridge.rows(), last - 90m, last))) == 189
 }
 
 test "a sensor that was stuck for days and recovered doesn't lengthen the holdover" {
