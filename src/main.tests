@@ -1,7 +1,7 @@
 // These tests run the real main on a simulated machine.
 import server/scenarios { CommandResult, run_command, start_command, write_file }
 import ./local_time
-import ./simulated { Fridge, hour, quiet_fridge, to_csv, with_frozen_inside }
+import ./simulated { Fridge, hour, quiet_fridge, to_csv, with_frozen_inside, with_gap }
 
 const header = "unit,time,inside_c,room_c,compressor,door\n"
 
@@ -217,6 +217,40 @@ test "a coarse sensor on a unit that warms slowly isn't a fault" with scenarios 
       Cautious holdover in a 35 °C room, until the inside passes 8 °C
       Rank  Unit      Minutes     Holdover  Fitted up to  Outage checks
          1  Nyanza-1      672  11 h 12 min  2026-06-10    1 matched
+      """)
+  })
+}
+
+test "a wait to restart after outages that left no rows doesn't put a good unit first"
+    with scenarios {
+  // It would last 425 minutes.
+  good = Fridge {
+    ..quiet_fridge("Huye-2", days: 8, outage_hours: 6),
+    time_constant: 80.0,
+    outages: [(34, 6), (72, 24), (132, 24)],
+    restart_minutes: 20,
+    reading_minutes: 15,
+  }
+
+  var rows = good.rows()
+  for (first, hours) in good.outages[1..] {
+    cut = hour(24 * good.first_day + first)
+    rows = with_gap(rows, cut, cut + hours * 1h)
+  }
+
+  leaky = Fridge {
+    ..quiet_fridge("Nyagatare-1", days: 7, outage_hours: 4),
+    time_constant: 20.0,
+    cooling: 2.5,
+  }
+
+  with_tool(() => {
+    write_file("log.csv", header + to_csv(good.unit, rows) + leaky.csv())
+    expect run_command("log.csv") == printed("""
+      Cautious holdover in a 35 °C room, until the inside passes 8 °C
+      Rank  Unit         Minutes    Holdover  Fitted up to  Outage checks
+         1  Nyagatare-1       95  1 h 35 min  2026-06-07    1 matched
+         2  Huye-2           364  6 h 04 min  2026-06-08    1 matched
       """)
   })
 }

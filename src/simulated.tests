@@ -155,3 +155,10 @@ pub fn with_frozen_inside(take rows: Rows, first: Moment, last: Moment) -> Rows 
 
   rows
 }
+
+// The logger writes nothing from `first` until `end`.
+pub fn with_gap(take rows: Rows, first: Moment, end: Moment) -> Rows {
+  rows.readings.retain(reading => not (first <= reading.time < end))
+  rows.door_marks.retain(mark => not (first <= mark.time < end))
+  rows
+}

@@ -1,5 +1,5 @@
 import ./logs { Celsius, Rows }
-import ./simulated { Fridge, hour, quiet_fridge, with_frozen_inside }
+import ./simulated { Fridge, hour, quiet_fridge, with_frozen_inside, with_gap }
 
 fn minutes_of(log: Log, room: HotRoom = 35) -> Int {
   assess(log, room).minutes() else panic("it should have a holdover")
@@ -308,15 +308,8 @@ test "an outage that the room sensor missed was still recorded" {
   expect assess(Log("A", rows), 35).outcome == :refused(:unconfirmed)
 }
 
-// The rows, without those from `first` until `end`.
-fn with_gap(take rows: Rows, first: Moment, end: Moment) -> Log {
-  rows.readings.retain(reading => not (first <= reading.time < end))
-  rows.door_marks.retain(mark => not (first <= mark.time < end))
-  Log("A", rows)
-}
-
 test "a logger that was off for four days doesn't make a resting compressor stuck" {
-  assessment = assess(with_gap(Fridge {}.rows(), hour(382), hour(479)), 35)
+  assessment = assess(Log("A", with_gap(Fridge {}.rows(), hour(382), hour(479))), 35)
   expect assessment.faults.is_empty()
   expect assessment.outcome is :promised(_)
 }
@@ -331,7 +324,7 @@ test "no gap in a working unit's log is a fault" (
 ) {
   set_time_limit(120s)
   rows = Fridge { days: 60, time_constant: F64(time_constant), seed }.rows()
-  expect faults.find(with_gap(rows, hour(first), hour(first + hours))).is_empty()
+  expect faults.find(Log("A", with_gap(rows, hour(first), hour(first + hours)))).is_empty()
 }
 
 test "the leakiest unit is first, ties go by name, and units with no holdover are last" {
