@@ -59,6 +59,13 @@ spec fn is_just_after_outage(log: Log, time: Moment) -> Bool {
     or any row in log.unusable { row.compressor == :outage and 0s <= time - row.time <= 30m }
 }
 
+spec fn is_just_after_gap(log: Log, time: Moment) -> Bool {
+  any at in 1..log.readings.size {
+    log.readings[at].time - log.readings[at - 1].time > 30m
+      and 0s <= time - log.readings[at].time <= 30m
+  }
+}
+
 // The readings at `at - 1` and `at` may be joined into a step.
 spec fn is_joinable(log: Log, found: [Fault], at: Int) -> Bool {
   if not (1 <= at < log.readings.size) { return false }
@@ -139,6 +146,11 @@ pub fn screen(log: Log, found: [Fault]) -> Screened {
   claim every step in result.outage_steps { is_undisturbed(log, found, step) }
   claim result.outage_steps.is_empty()
     or any reading in log.readings { reading.compressor == :outage }
+
+  // Nobody saw what happened in a gap, so no routine step has a reading from just after one.
+  claim every step in result.routine.steps {
+    not is_just_after_gap(log, step.start.time) and not is_just_after_gap(log, step.end.time)
+  }
 
   // Every step is two neighboring readings of the log, and every good pair is a step.
   claim are_from_log(result.routine.steps, log, found)

@@ -238,6 +238,25 @@ test "however it recovers from outages, a working unit starts from the top of it
   expect 5.3 <= promise.start <= 5.9
 }
 
+test "outages that left no rows don't move a working unit's start, and aren't recorded" (
+  time_constant: TimeConstant,
+  first_hour: HourOfDay,
+  hours: OutageHours,
+) {
+  set_time_limit(120s)
+  unseen = [14 * 24, 18 * 24 + first_hour]
+  var rows = Fridge {
+    time_constant: F64(time_constant),
+    outages: [(24, 30)] + unseen.map(first => (first, Int(hours))),
+    restart_minutes: each(0, 12, 30),
+  }.rows()
+
+  for first in unseen { rows = with_gap(rows, hour(first), hour(first + hours)) }
+  :promised(promise) = assess(Log("A", rows), 35).outcome else panic("it should have a holdover")
+  expect 5.3 <= promise.start <= 5.9
+  expect assess(Log("A", with_gap(rows, hour(24), hour(54))), 35).outcome == :refused(:no_outage)
+}
+
 test "each reason for promising nothing" {
   (fridge, reason) = each(
     (Fridge { outages: [] }, Refusal.no_outage),
