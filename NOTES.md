@@ -33,6 +33,7 @@
 7. If a unit's last usable day leaks 15% or more above its fit, its holdover is no longer than that
    day's leak allows.
 8. A stretch of an outage with a frozen run never supports a holdover, and is always reported.
+9. No reading from the 30 minutes after a gap enters the fit or sets where a holdover starts.
 
 ## Other rules
 - A door is open from a row that says so until a later row says that it's closed.
@@ -52,7 +53,10 @@
 - A repeated row counts once. Two different readings of a unit for one time, a line that can't be
   parsed, or a file without the header, even an empty one, stop the run with no report.
 - A compressor may wait to restart, so the 30 minutes after an outage's last row aren't routine.
-  After an outage that left no rows, the wait passes for a rest, and can shorten the holdover to 0.
+- If over 30 minutes pass between two usable readings, the later one and those up to and including
+  30 minutes after it aren't routine either. Outage readings there are still checked. A gap is never
+  a recorded outage. A reading is usable here if it has all three values, even if a door or a stuck
+  sensor spoils it.
 - A day is usable if it has an hour of undisturbed rest, in a room that's warmer than the inside. A
   fit needs 5 such days, and a leak of more than three standard errors.
 - A unit gets no holdover if its log goes on for more than 7 days after its last usable day. Today's

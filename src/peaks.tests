@@ -4,7 +4,7 @@ import ./simulated { hour }
 // A rest that ends at 5 °C, and then these readings, half an hour apart.
 fn peaks_after_rest(compressor: Compressor, insides: [Celsius]) -> Peaks {
   rest = List.filled_by(2, n => Reading {
-    time: hour(0) + n * 30m,
+    time: hour(1) + n * 30m,
     inside: 5,
     room: 24,
     compressor: :off,

@@ -136,6 +136,12 @@ pub fn Fridge.csv(self) -> Text { to_csv(@unit, @rows()) }
 pub fn daily_rests(rises: [Celsius], length: Duration = 1h, gap: Celsius = 20) -> Log {
   var rows = Rows {}
   for day, rise in rises {
+    // The 30 minutes after the night's gap aren't routine. These readings fill them, and make no
+    // step.
+    for (before, compressor) in [(1h, Compressor.off), (30m, Compressor.on)] {
+      rows.readings.push(Reading { time: hour(24 * day) - before, inside: 4, room: 24, compressor })
+    }
+
     for half in 0..=2 {
       inside: Celsius = if half == 2 { 4 + rise } else { 4 }
       time = hour(24 * day) + length * half / 2

@@ -8,6 +8,7 @@ import ./logs { Compressor, Log, Reading, degrees }
 const max_gap = 30m
 
 // A compressor may wait this long to restart once the power is back. That's no routine rest.
+// Any gap may hide an outage, since a logger can lose its power too.
 const restart_time = 30m
 
 // Two readings that follow each other, with the compressor in the same state at both.
@@ -76,7 +77,8 @@ spec fn is_joinable(log: Log, found: [Fault], at: Int) -> Bool {
     and (every row in log.unusable { row.time <= start.time or row.time >= end.time })
     and is_trustworthy(log, found, start)
     and is_trustworthy(log, found, end)
-    and (start.compressor == :outage or not is_just_after_outage(log, start.time))
+    and (start.compressor == :outage
+      or not (is_just_after_outage(log, start.time) or is_just_after_gap(log, start.time)))
 }
 
 spec fn Step.joins(self, log: Log, at: Int) -> Bool {
@@ -140,6 +142,21 @@ fn follows_outage(log: Log, time: Moment) -> Bool {
   false
 }
 
+// Asks about the reading at `at`.
+fn follows_gap(log: Log, at: Int) -> Bool {
+  require 0 <= at < log.readings.size
+
+  claim result == is_just_after_gap(log, log.readings[at].time)
+
+  for earlier in reverse 1..at + 1 {
+    resumed = log.readings[earlier].time
+    if log.readings[at].time - resumed > restart_time { break }
+    if resumed - log.readings[earlier - 1].time > max_gap { return true }
+  }
+
+  false
+}
+
 pub fn screen(log: Log, found: [Fault]) -> Screened {
   // No step has a reading that a door or a stuck sensor spoiled, or has an opening in its middle.
   claim every step in result.routine.steps { is_undisturbed(log, found, step) }
@@ -172,7 +189,7 @@ pub fn screen(log: Log, found: [Fault]) -> Screened {
     step = Step { start, end }
     if start.compressor == :outage {
       outage_steps.push(step)
-    } else if not follows_outage(log, start.time) {
+    } else if not (follows_outage(log, start.time) or follows_gap(log, at - 1)) {
       routine.push(step)
     }
   }

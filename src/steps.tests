@@ -15,15 +15,16 @@ test "a step never spans a gap or a change of state, and outages are kept apart"
     (0, :off),
     (30, :off),
     (61, :off),
-    (70, :on),
-    (80, :on),
-    (90, :outage),
-    (100, :outage),
+    (90, :off),
+    (100, :on),
     (110, :on),
+    (120, :outage),
+    (130, :outage),
+    (140, :on),
   ])
   screened = screen(log, [])
-  expect starts(screened.routine.steps) == [0, 70]
-  expect starts(screened.outage_steps) == [90]
+  expect starts(screened.routine.steps) == [0, 100]
+  expect starts(screened.outage_steps) == [120]
   expect screened.routine.steps[0].exposure() == 10.0
 }
 
@@ -48,6 +49,21 @@ test "the 30 minutes after an outage aren't routine, even if its row is unusable
     Log("A", Rows { readings: log_of(rests).readings, unusable: [row] }),
   )
   expect starts(screen(log, []).routine.steps) == [40]
+}
+
+test "a gap of over 30 minutes keeps the next 30 from being routine, but not from being checked" {
+  (before, expected): (Int, List<Int>) = each((-31, [31]), (-30, [-30, 0, 30, 31]))
+  times = [before, 0, 30, 31, 40]
+  expect starts(screen(log_of(times.map(at => (at, Compressor.off))), []).routine.steps) == expected
+
+  outage = log_of(times.map(at => (at, Compressor.outage)))
+  expect starts(screen(outage, []).outage_steps).last_items(3) == [0, 30, 31]
+}
+
+test "unusable rows don't fill a gap" {
+  readings = log_of([0, 40, 50, 60, 70, 80, 90].map(at => (at, Compressor.off))).readings
+  row = logs.Row { time: minute(20), inside: 4, room: none, compressor: :off }
+  expect starts(screen(Log("A", Rows { readings, unusable: [row] }), []).routine.steps) == [80]
 }
 
 test "a stuck sensor's readings are left out" {
