@@ -1,27 +1,7 @@
 # Notes
 
 ## Open questions about the spec
-- **How is an outage recorded?** The spec lists no power signal, and a resting compressor looks like
-  a short power cut. So the compressor's state has a third value, `outage`. One is never guessed.
-- **How hot is a hot day, and how cold is cold?** The room is taken to be 35 °C, which an option
-  changes. Holdover ends at 8 °C, the top of the usual range for vaccines.
-- **How long is "just after" a door opening?** It's taken to be 30 minutes from the closing.
-- **What if the model fails its check?** If a unit warmed faster than predicted in any outage, it
-  gets no holdover. If it stayed colder, as an ice-lined unit may, it still gets one.
-- **Is a sensor that gives nothing stuck?** A lost probe logs -127 or a blank, and either way nobody
-  can see the unit. So both count as stuck, after as long as a real value would, and for the room
-  and the compressor too.
-- **When is `outage` a stuck signal?** Only once the inside is still cold after 3 days. A shorter
-  spell can pass for a recorded outage, and a unit that really stays cold that long gets a fault.
-- **Should an outage that can't be checked withhold the holdover?** One with a temperature missing
-  is passed over, and only its missing values are reported, even if the inside warmed far too fast.
-- **What if a unit couldn't stay cold on the hot day even with power?** Its holdover still starts
-  from as warm as its logs show. The fitted cooling could predict that start, which would often be
-  much warmer. Nor is there a warning for a room whose logs are hotter than `--hot-day`.
-- **Should readings count while the door's sensor is stuck closed?** They do, since the unit may be
-  a spare. Openings that it missed then enter the fit, which shortened a simulated holdover.
-- **How noisy are the real sensors?** One reading that's too warm fails a check. With 0.2 °C of noise,
-  or steps of 0.5 °C, about half of the healthy simulated units got no holdover for that reason.
+None.
 
 ## Rules that must always hold
 1. A reading taken while the door was open, or just after it closed, never enters the fit.
@@ -36,7 +16,8 @@
 9. No reading from the 30 minutes after a gap enters the fit or sets where a holdover starts.
 
 ## Other rules
-- A door is open from a row that says so until a later row says that it's closed.
+- A door is open from a row that says so until a later row says that it's closed. "Just after" is the
+  30 minutes from then.
 - A sensor is stuck if 12 or more rows in a row give exactly one value: for 6 hours inside, 12 hours
   for the room, 3 days for a compressor that's on or off, and 6 hours for an open door. Those
   readings are left out. If it's still stuck when the log ends, the unit gets no holdover.
@@ -46,7 +27,8 @@
 - A gap between a sensor's values counts for at most an hour of its limit. An outage is such a gap
   for a compressor that's on, off or blank, and is still checked.
 - A compressor that says `outage` for 3 days is stuck if the inside is then at 8 °C or less.
-- A door that stays closed for 30 days is reported too, but its readings are used.
+- A door that stays closed for 30 days is reported too, but its readings are used, as the unit may be
+  a spare.
 - Temperatures are read to 0.01 °C. A row with a blank value, or a temperature outside -50 to 70 °C,
   is reported as a fault and counts as a gap, though its door is still read, and its other values
   still show whether their sensors are stuck. Such a gap neither splits nor ends a stuck spell.
@@ -64,6 +46,8 @@
 - A door opening or a gap splits an outage into stretches, which are checked separately.
 - A prediction matches if every reading is within 0.5 °C plus 15% of the predicted rise. It only
   supports the model if the inside rose by 1 °C, in a room that averaged 5 °C warmer than the inside.
+- A unit that warmed faster than predicted in any outage gets no holdover. One that stayed colder, as
+  an ice-lined unit may, still gets one.
 - In a checked stretch, a whole run of readings with exactly one inside value is frozen if it has 4
   or more, and the check's model, started from that value, predicts a rise of 1 °C by its last.
 - A stretch with a frozen run is "inconclusive" unless it warmed faster. Its leak can still shorten
