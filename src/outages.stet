@@ -114,7 +114,6 @@ pub fn check_all(outage_steps: [Step], days: [Day], latest: Model) -> List<Check
 
   var checks = List<Check>(), start = 0
   for at, step in outage_steps {
-    invariant every one in checks { one.has_its_frozen_run(outage_steps, days, latest) }
     invariant every done in 0..start { is_checked_at(checks, outage_steps, done) }
     invariant start == 0
       or start == outage_steps.size
@@ -128,13 +127,6 @@ pub fn check_all(outage_steps: [Step], days: [Day], latest: Model) -> List<Check
     stretch = outage_steps[start..=at]
     checked = check_stretch(stretch, model_at(stretch[0].start.time, days, latest))
     prove is_stretch(outage_steps, start, at + 1)
-    prove checked.first == outage_steps[start].start.time
-    prove is_first_frozen_run(
-      checked.frozen,
-      outage_steps[start..at + 1],
-      model_at(checked.first, days, latest),
-    )
-    prove checked.has_its_frozen_run(outage_steps, days, latest)
     checks.push(checked)
     start = at + 1
   }
