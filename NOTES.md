@@ -10,10 +10,14 @@ None.
 4. Holdover errs on the short side, and is rounded down to whole minutes.
 5. A stuck sensor is reported as a fault, and never passes for a fridge that stays cold.
 6. Every unit in the logs is in the report, and the one that would warm up first is ranked first.
-7. If a unit's last usable day leaks 15% or more above its fit, its holdover is no longer than that
-   day's leak allows.
-8. A stretch of an outage with a frozen run never supports a holdover, and is always reported.
+7. If a unit's last usable day leaks 15% or more above its fit, the model's holdover is no longer
+   than that day's leak allows.
+8. A stretch of an outage with a frozen run never supports the model's holdover, and is always
+   reported.
 9. No reading from the 30 minutes after a gap enters the fit or sets where a holdover starts.
+10. A measured holdover is never longer than the figure of a counted stretch in which the unit warmed.
+11. Repeating a stretch's last reading never lengthens its span.
+12. With `--measured`, no unit loses its holdover or gets a shorter one.
 
 ## Other rules
 - A door is open from a row that says so until a later row says that it's closed. "Just after" is the
@@ -46,12 +50,12 @@ None.
 - A door opening or a gap splits an outage into stretches, which are checked separately.
 - A prediction matches if every reading is within 0.5 °C plus 15% of the predicted rise. It only
   supports the model if the inside rose by 1 °C, in a room that averaged 5 °C warmer than the inside.
-- A unit that warmed faster than predicted in any outage gets no holdover. One that stayed colder, as
-  an ice-lined unit may, still gets one.
+- A unit that warmed faster than predicted in any outage gets no holdover from the model. One that
+  stayed colder, as an ice-lined unit may, still gets one.
 - In a checked stretch, a whole run of readings with exactly one inside value is frozen if it has 4
   or more, and the check's model, started from that value, predicts a rise of 1 °C by its last.
 - A stretch with a frozen run is "inconclusive" unless it warmed faster. Its leak can still shorten
-  the holdover, and another stretch can still support the model.
+  the model's holdover, and another stretch can still support the model.
 - Each stretch's first frozen run is a fault, "stuck or held by ice", whatever the verdict. These go
   in order of time, after the unit's other stuck sensors and before its missing values. They never
   end in "and still is", and withhold nothing by themselves.
@@ -61,7 +65,28 @@ None.
 - The routine leak is the largest of the fit plus three standard errors, the last 3 usable days' own,
   and the last one's own if that's 15% or more above the fit. If an outage leaked more than the fit
   of its time, the routine leak is scaled up to match.
-- An old outage still limits the holdover, or withholds it. After a repair, pass only the newer logs.
+- An old outage still limits the holdover, or withholds the model's. After a repair, pass only the
+  newer logs.
 - Insulation is flagged if the last 14 usable days leak 15% more than an earlier period, or the last
   3 leak 50% more, by over three standard errors. A short log is split in half, and needs 10 days.
 - Units with equal holdover, and those with none, are listed by name.
+
+With `--measured`:
+- A unit can be measured if it has a fit that isn't out of date, and no stuck sensor withholds its
+  holdover. Its start and its routine leak are those above, with no 10% margin or scaling for outages.
+- A checked stretch's span is taken from its readings before the first one above 8 °C. It begins at
+  the last of those that's 1 °C or more below an earlier one, or else at the first. If what's left
+  ends in a run of equal inside values, it ends at that run's first reading.
+- A stretch only counts if its span begins at 7 °C or less. It's "warmed" if it passed 8 °C, or if it
+  warmed faster and its span ends 1 °C or more above the start. Otherwise it's "still cold" if its
+  span lasts 4 hours or more, and doesn't count if not.
+- A stretch that begins above 8 °C has no span. A span of one reading has a figure of 0, which counts
+  if the stretch warmed.
+- A stretch's figure is its span's degree-minutes of (room − inside), over (hot day − start), times
+  0.7. It's scaled by (8 − start) / (8 − the span's first reading), and by (the check's leak) / (the
+  routine leak), each only if that's under 1. It's rounded down, is never below 0, and is 0 from a
+  start of 8 °C or more.
+- The measured holdover is the shortest warmed figure, or else the longest still cold one. Of equal
+  whole minutes, the latest stretch wins. Its date is the stretch's first, even if the span begins later.
+- A unit gets the longer of that and the model's holdover, and the model wins a tie. A unit with
+  neither keeps the model's reason.
