@@ -6,6 +6,9 @@ pub type Hundredths = Decimal(2)
 // A logger that reports a temperature outside this range, such as -127, has lost its probe.
 pub type Celsius = Hundredths where -50 <= it <= 70
 
+// Vaccines have to stay at or below this.
+pub const warmest_safe: Celsius = 8
+
 pub fn degrees(temperature: Celsius) -> F64 { F64(temperature.units) / 100.0 }
 
 // `off` is the rest between two cooling cycles, and `outage` means that there's no power.

@@ -2,10 +2,10 @@
 import ./local_time
 import ./logs { Celsius, degrees }
 import ./model { Day, Model }
+import ./spans { Span }
 import ./steps { Step }
 
-// Vaccines have to stay at or below this, in °C.
-pub const cold_limit = 8.0
+pub const cold_limit = degrees(logs.warmest_safe)
 
 // A smaller rise, in °C, is too close to a sensor's noise to confirm anything.
 const min_rise = 1.0
@@ -37,6 +37,7 @@ pub data Check {
   fitted_leak: F64,     // the leak of the model that made the prediction
   observed_leak: F64?,  // the leak that the outage itself showed, if it warmed enough to tell
   frozen: FrozenRun?,   // the stretch's first
+  span: Span?,
 }
 
 pub fn Check.supports_model(self) -> Bool { @verdict is :matched | :stayed_colder }
@@ -174,6 +175,7 @@ fn check_stretch(stretch: [Step], fitted: Model) -> Check {
     fitted_leak: fitted.leak,
     observed_leak: leak,
     frozen,
+    span: spans.find([stretch[0].start] + stretch.map(step => step.end)),
   }
 }
 

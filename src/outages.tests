@@ -108,3 +108,8 @@ test "a frozen run spoils a match, but the stretch's leak still counts" {
   expect check_readings([4, 4.4, 4.7, 5.1, 5.4, 5.8, 6.1, 6.7, 6.7, 6.7, 6.71], 24, 0.04).verdict
     == :matched
 }
+
+test "a check has the span of all its stretch's readings" {
+  span = check_readings([4, 5, 6], 24, 0.1).span else panic("it began cold")
+  expect span.first.time == hour(0) and span.last.time == hour(1)
+}
