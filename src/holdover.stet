@@ -123,7 +123,7 @@ fn minutes_to_limit(start: F64, room: F64, leak: F64) -> F64 {
   60.0 * ((room - start) / (room - cold_limit)).ln() / leak
 }
 
-fn whole_minutes(minutes: F64) -> Int {
+pub fn whole_minutes(minutes: F64) -> Int {
   // Even an outage as long as the calendar couldn't show a leak that's small enough to reach this.
   require 0.0 <= minutes <= 1e15
 
