@@ -68,3 +68,53 @@ fn scaled_minutes(span: Span, leak_then: F64, baseline: Baseline) -> Int {
   minutes = span.exposure * way_left * promised_tenths / (hot_gap * way_then * 10.0 * 60.0)
   holdover.whole_minutes(minutes * min(leak_then / baseline.routine_leak, 1.0))
 }
+
+// Whether `one` has a better right than `other` to be the measured holdover, ties aside.
+spec fn outweighs(one: Figure, other: Figure) -> Bool {
+  match one.kind {
+    :warmed => other.kind == :still_cold or one.minutes < other.minutes
+    :still_cold => other.kind == :still_cold and one.minutes > other.minutes
+  }
+}
+
+// The shortest warmed figure, or else the longest still cold one. The latest wins a tie.
+pub spec fn is_deciding(chosen: Figure, checks: [Check], baseline: Baseline) -> Bool {
+  any winner in 0..checks.size {
+    figure(checks[winner], baseline) == chosen and every at in 0..checks.size {
+      if figure(checks[at], baseline) is some(other) {
+        if at <= winner { not outweighs(other, chosen) } else { outweighs(chosen, other) }
+      }
+    }
+  }
+}
+
+// Returns the measured holdover. `checks` are in order of time.
+pub fn deciding_figure(checks: [Check], baseline: Baseline) -> Figure? {
+  claim (result is none) == every one in checks { figure(one, baseline) is none }
+  claim if result is some(chosen) { is_deciding(chosen, checks, baseline) }
+
+  // Nobody is promised longer than the unit was seen to take to warm.
+  claim every one in checks {
+    if has_warmed(one, baseline.start) {
+      result is some(chosen)
+        and figure(one, baseline) is some(seen)
+        and chosen.minutes <= seen.minutes
+    }
+  }
+
+  var chosen: Figure? = none
+  for one in checks {
+    next = figure(one, baseline) else continue
+    if chosen is some(earlier) and not next.replaces(earlier) { continue }
+    chosen = next
+  }
+
+  chosen
+}
+
+fn Figure.replaces(self, earlier: Figure) -> Bool {
+  match earlier.kind {
+    :warmed => @kind == :warmed and @minutes <= earlier.minutes
+    :still_cold => @kind == :warmed or @minutes >= earlier.minutes
+  }
+}

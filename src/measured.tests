@@ -114,3 +114,32 @@ test "a figure agrees with the ticket's arithmetic" (
   expect figure(checked, baseline)?.minutes
     == plain_minutes(insides.map(one => one.units), room.units, start.units, hot_day.units, leaks)
 }
+
+// The position of the stretch that decides, among some that lasted these hours and then warmed or
+// stayed cold.
+fn winner(stretches: [(Kind, Int)]) -> Int? {
+  checks = List.filled_by(stretches.size, n => {
+    (kind, hours) = stretches[n]
+    insides: List<Celsius> = if kind == :warmed { [5.5, 6, 9] } else { [5.5, 6] }
+    Check { ..stretch_of(insides, interval: hours * 1h), first: hour(n) }
+  })
+
+  chosen = try deciding_figure(checks, usual)
+  checks.find_where(one => one.first == chosen.stretch_began)
+}
+
+test "the shortest warmed stretch decides, however long or short the still cold ones are" {
+  expect winner([(:warmed, 7), (:warmed, 6), (:warmed, 8)]) == 1
+  expect winner([(:still_cold, each(5, 20)), (:warmed, 6), (:still_cold, each(5, 20))]) == 1
+}
+
+test "with none that warmed, the longest still cold stretch decides" {
+  expect winner([(:still_cold, 5), (:still_cold, 9), (:still_cold, 6)]) == 1
+  expect winner([(:still_cold, 3)]) is none
+  expect winner([]) is none
+}
+
+test "the latest stretch wins a tie" {
+  kind = each(Kind.all)
+  expect winner([(kind, 6), (kind, 6), (:still_cold, 4)]) == 1
+}
