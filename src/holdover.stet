@@ -74,7 +74,7 @@ pub fn estimate(
 }
 
 // The power may fail at the top of a cycle. The warmest day is left out, as it may be a glitch.
-fn cautious_start(seen: Peaks) -> Celsius {
+pub fn cautious_start(seen: Peaks) -> Celsius {
   require seen.daily.size >= 2
 
   claim is_cautious_start(result, seen)
@@ -89,19 +89,25 @@ fn cautious_start(seen: Peaks) -> Celsius {
   start
 }
 
+// The worst leak that the routine days point to. `fitted` is the model of `recent`.
+pub fn routine_leak(recent: [Day], fitted: Model) -> F64 {
+  require not recent.is_empty()
+
+  leak = max(
+    fitted.leak + model.standard_errors * fitted.leak_error,
+    model.mean_leak(recent.last_items(model.latest_days)),
+  )
+  last_day = model.mean_leak(recent.last_items(1))
+  if last_day >= min_last_day_growth * fitted.leak { max(leak, last_day) } else { leak }
+}
+
 // The worst leak that the routine days or any outage point to, plus a margin.
 fn cautious_leak(recent: [Day], fitted: Model, checks: [Check]) -> F64 {
   require not recent.is_empty()
 
   claim is_cautious(result, recent, fitted, checks)
 
-  var routine = max(
-    fitted.leak + model.standard_errors * fitted.leak_error,
-    model.mean_leak(recent.last_items(model.latest_days)),
-  )
-  last_day = model.mean_leak(recent.last_items(1))
-  if last_day >= min_last_day_growth * fitted.leak { routine = max(routine, last_day) }
-
+  routine = routine_leak(recent, fitted)
   var worst = routine
   for at, one in checks {
     invariant worst.is_nan() or worst >= routine

@@ -5,6 +5,7 @@ import ./holdover { Holdover, HotRoom }
 import ./insulation { Worsening }
 import ./local_time
 import ./logs { Log }
+import ./measured { Baseline, Figure }
 import ./model { Day, Model }
 import ./outages { Check }
 import ./peaks { Peaks }
@@ -24,7 +25,10 @@ pub table Refusal | message: Str {
   unconfirmed     | "no outage showed enough undisturbed warming to check the model"
 }
 
-pub type Outcome = promised(Holdover) | refused(Refusal)
+pub type Outcome =
+  | promised(Holdover)  // by the model
+  | measured(Figure)
+  | refused(Refusal)
 
 // A unit's current model, the days that it was fitted to, its checks, and its peaks since then.
 pub data Fit { fitted: Model, recent: List<Day>, checks: List<Check>, peaks: Peaks }
@@ -37,6 +41,7 @@ pub data Assessment {
   unusable: List<Moment>,
   worsening: Worsening?,
   fit: Fit?,
+  baseline: Baseline? = none,  // only if the unit was to be measured, and can be
   outcome: Outcome,
 }
 
@@ -74,6 +79,14 @@ spec fn Assessment.is_justified(self, log: Log, room: HotRoom) -> Bool {
       and promise.room == room
       and holdover.is_cautious_start(promise.start, fit.peaks)
       and holdover.is_cautious(promise.leak, fit.recent, fit.fitted, fit.checks)
+    :measured(figure) => has_outage(log)
+      and not is_still_stuck(@faults)
+      and @fit is some(fit)
+      and not fit.is_out_of_date(log)
+      and @baseline is some(baseline)
+      and baseline.room == room
+      and holdover.is_cautious_start(baseline.start, fit.peaks)
+      and measured.is_deciding(figure, fit.checks, baseline)
     :refused(:stuck_sensor) => is_still_stuck(@faults)
     :refused(:no_outage) => not has_outage(log)
       and every row in log.unusable { row.compressor != :outage }
@@ -84,10 +97,12 @@ spec fn Assessment.is_justified(self, log: Log, room: HotRoom) -> Bool {
   }
 }
 
+// Goes by the model alone.
 pub fn assess(log: Log, room: HotRoom) -> Assessment {
   claim result.unit == log.unit
   claim result.faults == faults.find(log)
   claim result.is_justified(log, room)
+  claim result.outcome is not :measured(_) and result.baseline is none
 
   // The fit, its checks and the insulation flag see only what passed the screen, which was given
   // the faults that are reported. Of that, only the checks see the outages.
@@ -125,13 +140,61 @@ pub fn assess(log: Log, room: HotRoom) -> Assessment {
   Assessment { unit: log.unit, faults: found, unusable, worsening, fit, outcome }
 }
 
+// Gives the unit the longer of the model's holdover and the measured one.
+pub fn assess_measured(log: Log, room: HotRoom) -> Assessment {
+  claim result.is_justified(log, room)
+
+  // No unit loses its holdover or gets a shorter one, and the rest of its assessment is the same.
+  spec by_model = assess(log, room)
+  claim if by_model.minutes() is some(before) {
+    result.minutes() is some(after) and after >= before
+  }
+
+  claim identical(result, Assessment {
+    ..by_model,
+    baseline: result.baseline,
+    outcome: result.outcome,
+  })
+
+  // Every unit that can be measured is, and the model's outcome stands unless a figure is longer.
+  claim (result.baseline is not none)
+    == (result.fit is some(fit)
+      and not fit.is_out_of_date(log)
+      and not is_still_stuck(result.faults))
+  claim if result.fit is some(fit)
+      and result.baseline is some(baseline)
+      and measured.deciding_figure(fit.checks, baseline) is some(figure)
+      and not (by_model.minutes() is some(before) and before >= figure.minutes) {
+    result.outcome == :measured(figure)
+  } else {
+    identical(result.outcome, by_model.outcome)
+  }
+
+  var one = assess(log, room)
+  fit = one.fit else return one
+  if is_withheld_by_sensor(one.faults) or is_too_old(log, fit) { return one }
+
+  baseline = Baseline {
+    start: holdover.cautious_start(fit.peaks),
+    routine_leak: holdover.routine_leak(fit.recent, fit.fitted),
+    room,
+  }
+
+  deciding = measured.deciding_figure(fit.checks, baseline)
+  one.baseline = baseline
+  figure = deciding else return one
+  if one.minutes() is some(minutes) and minutes >= figure.minutes { return one }
+  one.outcome = :measured(figure)
+  one
+}
+
 table refusal_of_fit_error(error: model.FitError) -> Refusal {
   :too_few_days => :too_few_days
   :erratic      => :erratic
 }
 
 fn refusal_of_log(log: Log, found: [Fault]) -> Refusal? {
-  if found.any(fault => fault.is_ongoing and fault.spoils_readings()) { return :stuck_sensor }
+  if is_withheld_by_sensor(found) { return :stuck_sensor }
   is_outage_recorded = log.readings.any(reading => reading.compressor == :outage)
     or log.unusable.any(row => row.compressor == :outage)
   if is_outage_recorded { none } else { :no_outage }
@@ -140,15 +203,25 @@ fn refusal_of_log(log: Log, found: [Fault]) -> Refusal? {
 fn refusal_of_fit(log: Log, fit: Fit) -> Refusal? {
   if fit.checks.any(one => one.verdict == :warmed_faster) { return :warmed_faster }
   if not fit.checks.any(one => one.supports_model()) { return :unconfirmed }
+  if is_too_old(log, fit) { :out_of_date } else { none }
+}
 
+fn is_withheld_by_sensor(found: [Fault]) -> Bool {
+  found.any(fault => fault.is_ongoing and fault.spoils_readings())
+}
+
+fn is_too_old(log: Log, fit: Fit) -> Bool {
   // Every row has a door mark, even if the rest of it is unusable.
   last_row = log.door_marks.last() else panic("a log that was fitted has rows")
-  age = time.days_between(fit.last_date(), local_time.date(last_row.time))
-  if age > max_fit_age_days { :out_of_date } else { none }
+  time.days_between(fit.last_date(), local_time.date(last_row.time)) > max_fit_age_days
 }
 
 pub fn Assessment.minutes(self) -> Int? {
-  if @outcome is :promised(promise) { promise.minutes } else { none }
+  match @outcome {
+    :promised(promise) => promise.minutes
+    :measured(figure) => figure.minutes
+    :refused(_) => none
+  }
 }
 
 // Returns the shortest holdover first, and the units that have none last. Ties go by name.

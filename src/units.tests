@@ -384,3 +384,65 @@ test "a unit whose probe was lost for days and came back has its holdover" {
   expect assess(log, 35).faults.map(fault => fault.signal) == [:missing(:inside)]
   expect minutes_of(log) <= true_minutes(1.0 / 40.0, 35.0)
 }
+
+type OutageLeak = Int where 10 <= it <= 300
+
+test "however its outages differ from the model, measuring stays between the model and the truth" (
+  time_constant: TimeConstant,
+  outage_leak: OutageLeak,
+  room: Room,
+  outage_hour: OutageHour,
+  hours: OutageHours,
+  seed: u16,
+) {
+  set_time_limit(120s)
+  fridge = Fridge {
+    time_constant: F64(time_constant),
+    outage_leak_factor: F64(outage_leak) / 100.0,
+    outages: [(outage_hour, hours)],
+    seed,
+  }
+
+  log = fridge.log()
+  hot_day: HotRoom = logs.Hundredths.units(room * 100)
+  one = assess_measured(log, hot_day)
+  if assess(log, hot_day).minutes() is some(before) {
+    expect one.minutes() is some(after) and after >= before
+  }
+
+  if one.outcome is :measured(figure) {
+    truth = true_minutes(fridge.outage_leak_factor / fridge.time_constant, F64(room))
+    expect figure.minutes <= truth
+  }
+}
+
+test "a unit that the model suits badly is measured at over half the truth" {
+  factor = each(0.3, 2.0)
+  fridge = Fridge { outage_leak_factor: factor, outages: [(240, 30)], is_door_used: false }
+  :measured(figure) = assess_measured(fridge.log(), 35).outcome else panic("it should be measured")
+  expect figure.kind == :warmed and figure.minutes * 2 > true_minutes(factor / 40.0, 35.0)
+}
+
+test "a unit with no fit, an old fit or a stuck sensor can't be measured" {
+  log = each(
+    Fridge { days: 4, outages: [(24, 6)] }.log(),
+    Fridge { outages: [(5 * 24, 16 * 24)] }.log(),
+    with_inside(Fridge {}.rows(), 4.55, hour(470), hour(480)),
+  )
+  one = assess_measured(log, 35)
+  expect one.baseline is none and one.outcome is :refused(_)
+  expect one.outcome == assess(log, 35).outcome
+}
+
+test "a sensor that stuck in the only outage isn't measured as still cold" {
+  (first, last) = each((hour(230), hour(250)), (hour(240) + 10m, hour(246)))
+  log = with_inside(Fridge {}.rows(), 4.55, first, last)
+  expect assess_measured(log, 35).outcome == :refused(:unconfirmed)
+}
+
+test "the model wins a tie with a measured holdover" {
+  one = assess_measured(Fridge { time_constant: 20.0, cooling_fails_at_hour: 18 * 24 }.log(), 35)
+  (some(fit), some(baseline)) = (one.fit, one.baseline) else panic("it can be measured")
+  expect measured.deciding_figure(fit.checks, baseline)?.minutes == 0
+  expect one.outcome is :promised(promise) and promise.minutes == 0
+}
