@@ -13,6 +13,7 @@ import ./units
 data Options {
   files: Files,  // CSV logs with the columns unit, time, inside_c, room_c, compressor and door
   hot_day: holdover.HotRoom = 35,  // the room's temperature on a hot day, in °C
+  measured: Bool,  // use the holdover that a unit's outages showed, if the model's is shorter
   details: Bool,  // also show each unit's model and outage checks
 }
 
@@ -59,8 +60,8 @@ fn main() -> u8 {
     }
   }
 
-  ranked = units.rank(all_logs, options.hot_day)
-  var text = report.summary(ranked, options.hot_day)
+  ranked = units.rank(all_logs, options.hot_day, options.measured)
+  var text = report.summary(ranked, options.hot_day, options.measured)
   if options.details { text += ranked.map(one => report.details(one)).join("") }
   Console.print(text.trim_end())
   0

@@ -1,7 +1,10 @@
 // These tests run the real main on a simulated machine.
 import server/scenarios { CommandResult, run_command, start_command, write_file }
 import ./local_time
-import ./simulated { Fridge, hour, quiet_fridge, to_csv, with_frozen_inside, with_gap }
+import ./logs { Celsius }
+import ./simulated {
+  Fridge, Outage, hour, june, quiet_fridge, scripted_rows, to_csv, with_frozen_inside, with_gap,
+}
 
 const header = "unit,time,inside_c,room_c,compressor,door\n"
 
@@ -286,6 +289,167 @@ test "the hot day can be changed, and the details show the model" with scenarios
       2026-03-11 00:00 to 2026-03-11 05:50          2.9 °C       3.0 °C  matched
       """)
   })
+}
+
+fn expect_report(fleet: [Text], options: Str, report: Str) {
+  with_tool(() => {
+    write_file("log.csv", header + fleet.join(""))
+    expect run_command("log.csv {options}") == printed(report)
+  })
+}
+
+// A unit's hand-made log, with one outage on 2026-06-03.
+fn csv_with_outage(unit: Str, insides: [Celsius]) -> Text {
+  to_csv(unit, scripted_rows([Outage { day: 3, insides }]))
+}
+
+fn rising(first: Celsius, step: Celsius, count: Int) -> List<Celsius> {
+  List.filled_by(count, n => Celsius(first + step * n))
+}
+
+fn repeating(cycle: [Celsius], count: Int) -> List<Celsius> {
+  List.filled_by(count, n => cycle[n % cycle.size])
+}
+
+fn held_by_ice(count: Int) -> List<Celsius> { repeating([5, 5.1, 5.2, 5.1], count) }
+
+test "measuring ranks units that the model refuses, and says on what basis" with scenarios {
+  fleet = [
+    csv_with_outage("Huye-1", rising(4.5, 0.24, 18)),
+    csv_with_outage("Kirehe-1", rising(4.5, 0.4, 13)),
+    csv_with_outage("Ngoma-1", held_by_ice(41)),
+  ]
+  expect_report(
+    fleet,
+    "--measured",
+    """
+      Cautious holdover in a 35 °C room, until the inside passes 8 °C
+      Rank  Unit      Minutes    Holdover  Basis                  Fitted up to  Outage checks
+         1  Kirehe-1       72  1 h 12 min  warmed 2026-06-03      2026-06-07    1 warmed faster
+         2  Huye-1        177  2 h 57 min  model                  2026-06-07    1 matched
+         3  Ngoma-1       447  7 h 27 min  still cold 2026-06-03  2026-06-07    1 inconclusive
+      """,
+  )
+}
+
+test "a frozen run only counts toward a span if the sensor then shows the inside still cold"
+    with scenarios {
+  frozen: List<Celsius> = [4.5, 4.7, 5, 5, 5, 5, 5, 5, 5, 5, 5, 5]
+  fleet = [
+    csv_with_outage("Rubavu-1", frozen),
+    csv_with_outage("Rubavu-2", frozen + [5.2]),
+    csv_with_outage("Rubavu-3", frozen + [8.2]),
+  ]
+  expect_report(
+    fleet,
+    "--measured",
+    """
+      Cautious holdover in a 35 °C room, until the inside passes 8 °C
+      Rank  Unit      Minutes    Holdover  Basis                  Fitted up to  Outage checks
+         1  Rubavu-3       19  0 h 19 min  warmed 2026-06-03      2026-06-07    1 warmed faster
+         2  Rubavu-2      115  1 h 55 min  still cold 2026-06-03  2026-06-07    1 inconclusive
+
+      No holdover promised (these may warm up sooner than any ranked unit)
+      Rubavu-1  no outage showed enough undisturbed warming to check the model
+
+      Sensor faults
+      Rubavu-3  inside sensor stuck or held by ice at 5 °C from 2026-06-03 07:00 to 2026-06-03 11:30
+      Rubavu-2  inside sensor stuck or held by ice at 5 °C from 2026-06-03 07:00 to 2026-06-03 11:30
+      Rubavu-1  inside sensor stuck or held by ice at 5 °C from 2026-06-03 07:00 to 2026-06-03 11:30
+      """,
+  )
+}
+
+test "time on a generator isn't measured as holdover" with scenarios {
+  cycling = repeating([3.5, 4, 4.5, 5, 5.5, 4.5], 48)
+  fleet = [
+    csv_with_outage("Gicumbi-1", cycling),
+    csv_with_outage("Gicumbi-2", cycling + rising(4.9, 0.4, 10)),
+  ]
+  expect_report(
+    fleet,
+    "--measured",
+    """
+      Cautious holdover in a 35 °C room, until the inside passes 8 °C
+      Rank  Unit       Minutes    Holdover  Basis              Fitted up to  Outage checks
+         1  Gicumbi-2       72  1 h 12 min  warmed 2026-06-03  2026-06-07    1 warmed faster
+
+      No holdover promised (these may warm up sooner than any ranked unit)
+      Gicumbi-1  it warmed faster than predicted in an outage
+      """,
+  )
+}
+
+test "still cold takes 4 hours, and the longest such stretch decides" with scenarios {
+  twice = [Outage { day: 2, insides: held_by_ice(41) }, Outage { day: 5, insides: held_by_ice(21) }]
+  fleet = [
+    csv_with_outage("Musanze-1", held_by_ice(8)),
+    csv_with_outage("Musanze-2", held_by_ice(9)),
+    to_csv("Musanze-3", scripted_rows(twice)),
+  ]
+  expect_report(
+    fleet,
+    "--measured",
+    """
+      Cautious holdover in a 35 °C room, until the inside passes 8 °C
+      Rank  Unit       Minutes    Holdover  Basis                  Fitted up to  Outage checks
+         1  Musanze-2       89  1 h 29 min  still cold 2026-06-03  2026-06-07    1 inconclusive
+         2  Musanze-3      447  7 h 27 min  still cold 2026-06-02  2026-06-07    2 inconclusive
+
+      No holdover promised (these may warm up sooner than any ranked unit)
+      Musanze-1  no outage showed enough undisturbed warming to check the model
+      """,
+  )
+}
+
+test "a leak that has doubled since the outage halves its figure" with scenarios {
+  outages = [Outage { day: 3, insides: held_by_ice(41) }]
+  fleet = [
+    to_csv("Ngoma-1", scripted_rows(outages, days: 20)),
+    to_csv("Ngoma-2", scripted_rows(outages, days: 20, leak_doubles_at: june(20) - 30m)),
+  ]
+  expect_report(
+    fleet,
+    "--measured",
+    """
+      Cautious holdover in a 35 °C room, until the inside passes 8 °C
+      Rank  Unit     Minutes    Holdover  Basis                  Fitted up to  Outage checks
+         1  Ngoma-2      223  3 h 43 min  still cold 2026-06-03  2026-06-20    1 inconclusive
+         2  Ngoma-1      447  7 h 27 min  still cold 2026-06-03  2026-06-20    1 inconclusive
+      """,
+  )
+}
+
+test "a unit that can't be measured keeps the model's reason" with scenarios {
+  var stuck = scripted_rows([Outage { day: 3, insides: held_by_ice(41) }])
+  for edit reading in stuck.readings {
+    if reading.time >= june(7) + 12h { reading.inside = 4.4 }
+  }
+
+  // Its door is opened every hour for the last 8 days, so its fit is out of date.
+  var busy = scripted_rows([Outage { day: 3, insides: rising(4.5, 0.4, 13) }], days: 15)
+  for n, edit mark in busy.door_marks {
+    if mark.time >= june(8) and n % 2 == 1 { mark.door = :open }
+  }
+
+  fleet = [
+    to_csv("Burera-1", scripted_rows([])),
+    to_csv("Burera-2", stuck),
+    to_csv("Burera-3", busy),
+  ]
+  expect_report(
+    fleet,
+    "--measured",
+    """
+      No holdover promised (these may warm up sooner than any ranked unit)
+      Burera-1  no recorded outage
+      Burera-2  a sensor is still stuck
+      Burera-3  it warmed faster than predicted in an outage
+
+      Sensor faults
+      Burera-2  inside sensor stuck at 4.4 °C from 2026-06-07 12:00 to 2026-06-07 23:30, and still is
+      """,
+  )
 }
 
 test "a unit's rows may be spread over several files, in any order and with repeats"

@@ -5,12 +5,18 @@ import ./faults { Fault }
 import ./holdover { HotRoom }
 import ./local_time
 import ./logs { Celsius }
+import ./measured { Kind }
 import ./outages { Check, Verdict, cold_limit }
-import ./units { Assessment, Fit }
+import ./units { Assessment, Fit, Outcome }
 
 // `ranked` is in the order that `units.rank` gave.
-pub fn summary(ranked: [Assessment], room: HotRoom) -> Text {
-  sections = [ranking(ranked, room), refusals(ranked), worsening(ranked), sensor_faults(ranked)]
+pub fn summary(ranked: [Assessment], room: HotRoom, is_measuring: Bool = false) -> Text {
+  sections = [
+    ranking(ranked, room, is_measuring),
+    refusals(ranked),
+    worsening(ranked),
+    sensor_faults(ranked),
+  ]
   sections.filter(text => not text.is_empty()).join("\n")
 }
 
@@ -25,9 +31,9 @@ fn period(first: Moment, last: Moment) -> Text {
   "{local_time.format(first)} to {local_time.format(last)}"
 }
 
-fn ranking(ranked: [Assessment], room: HotRoom) -> Text {
+fn ranking(ranked: [Assessment], room: HotRoom, is_measuring: Bool) -> Text {
   var rows: List<List<Text>> = [
-    ["Rank", "Unit", "Minutes", "Holdover", "Fitted up to", "Outage checks"],
+    ["Rank", "Unit", "Minutes", "Holdover", "Basis", "Fitted up to", "Outage checks"],
   ]
   for one in ranked {
     minutes = one.minutes() else continue
@@ -37,14 +43,32 @@ fn ranking(ranked: [Assessment], room: HotRoom) -> Text {
       one.unit,
       "{minutes}",
       "{minutes / 60} h {(minutes % 60).zero_pad(2)} min",
+      basis(one.outcome),
       "{fit.last_date()}",
       tally(fit.checks),
     ])
   }
 
   if rows.size == 1 { return "" }
+  if not is_measuring { remove_column(edit rows, "Basis") }
   "Cautious holdover in a {celsius(room)} room, until the inside passes {cold_limit} °C\n"
     + unicode.format_table(rows, [:right, :left, :right, :right])
+}
+
+// The first row has the headings.
+fn remove_column(edit rows: List<List<Text>>, heading: Str) {
+  column = rows[0].find_where(cell => cell == heading) else panic("the table has that column")
+  for edit row in rows { _ = row.remove(column) }
+}
+
+fn basis(outcome: Outcome) -> Text {
+  :measured(figure) = outcome else return "model"
+  "{kind_words(figure.kind)} {local_time.date(figure.stretch_began)}"
+}
+
+table kind_words(kind: Kind) -> Str {
+  :warmed     => "warmed"
+  :still_cold => "still cold"
 }
 
 table verdict_words(verdict: Verdict) -> Str {

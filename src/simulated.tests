@@ -168,3 +168,36 @@ pub fn with_gap(take rows: Rows, first: Moment, end: Moment) -> Rows {
   rows.door_marks.retain(mark => not (first <= mark.time < end))
   rows
 }
+
+// The inside readings of an outage that begins at 06:00 on this day of June 2026.
+pub data Outage { day: Int, insides: List<Celsius> }
+
+// A hand-made log, with a reading every half hour from 2026-06-01. Between its outages, the inside
+// rises from 3.5 to 5.5 °C in 4 hours, and then is cooled for an hour.
+pub fn scripted_rows(outages: [Outage], days: Int = 7, leak_doubles_at: Moment? = none) -> Rows {
+  var rows = Rows {}, inside: Celsius = 4.1, compressor = Compressor.on
+  for n in 0..days * 48 {
+    time = june(1) + n * 30m
+    scripted = outages.filter_map(one => one.insides.get(n - (one.day - 1) * 48 - 12))
+    (inside, compressor) = if scripted.first() is some(value) {
+      (value, :outage)
+    } else if compressor == :outage or inside >= 5.5 {
+      (4.8, :on)
+    } else if compressor == :on {
+      if inside == 4.8 { (4.1, :on) } else { (3.5, :off) }
+    } else if leak_doubles_at is some(first) and time >= first {
+      (inside + 0.5, :off)
+    } else {
+      (inside + 0.25, :off)
+    }
+
+    room: Celsius = if n % 2 == 0 { 23.9 } else { 24.1 }
+    rows.readings.push(Reading { time, inside, room, compressor })
+    rows.door_marks.push(DoorMark { time, door: :closed })
+  }
+
+  rows
+}
+
+// The midnight that begins this day of June 2026.
+pub fn june(day: Int) -> Moment { hour(24 * (91 + day)) }

@@ -30,6 +30,15 @@ pub type Outcome =
   | measured(Figure)
   | refused(Refusal)
 
+// This is kept apart from `Assessment.minutes`, which the ranking sorts by.
+spec fn Outcome.holdover(self) -> Int? {
+  match self {
+    :promised(promise) => promise.minutes
+    :measured(figure) => figure.minutes
+    :refused(_) => none
+  }
+}
+
 // A unit's current model, the days that it was fitted to, its checks, and its peaks since then.
 pub data Fit { fitted: Model, recent: List<Day>, checks: List<Check>, peaks: Peaks }
 
@@ -224,10 +233,14 @@ pub fn Assessment.minutes(self) -> Int? {
   }
 }
 
+fn assess_as_asked(log: Log, room: HotRoom, is_measuring: Bool) -> Assessment {
+  if is_measuring { assess_measured(log, room) } else { assess(log, room) }
+}
+
 // Returns the shortest holdover first, and the units that have none last. Ties go by name.
-pub fn rank(all_logs: [Log], room: HotRoom) -> List<Assessment> {
+pub fn rank(all_logs: [Log], room: HotRoom, is_measuring: Bool = false) -> List<Assessment> {
   // The entries are the units' own assessments, each once, and so they keep its rules.
-  claim is_permutation(result, all_logs.map(log => assess(log, room)))
+  claim is_permutation(result, all_logs.map(log => assess_as_asked(log, room, is_measuring)))
   claim every one in result {
     any log in all_logs {
       one.unit == log.unit and one.faults == faults.find(log) and one.is_justified(log, room)
@@ -241,13 +254,13 @@ pub fn rank(all_logs: [Log], room: HotRoom) -> List<Assessment> {
 
   claim every j in 0..result.size {
     every i in 0..j {
-      if result[j].outcome is :promised(later) {
-        result[i].outcome is :promised(earlier) and earlier.minutes <= later.minutes
+      if result[j].outcome.holdover() is some(later) {
+        result[i].outcome.holdover() is some(earlier) and earlier <= later
       }
     }
   }
 
-  var ranked = all_logs.map(log => assess(log, room))
+  var ranked = all_logs.map(log => assess_as_asked(log, room, is_measuring))
   ranked.sort_by(one => (one.minutes() is none, one.minutes() else 0, one.unit[..]))
 
   // Leaving the names out of the order makes the proof much quicker.
