@@ -62,7 +62,10 @@ fn main() -> u8 {
 
   ranked = units.rank(all_logs, options.hot_day, options.measured)
   var text = report.summary(ranked, options.hot_day, options.measured)
-  if options.details { text += ranked.map(one => report.details(one)).join("") }
+  if options.details {
+    text += ranked.map(one => report.details(one, options.measured)).join("")
+  }
+
   Console.print(text.trim_end())
   0
 }

@@ -452,6 +452,95 @@ test "a unit that can't be measured keeps the model's reason" with scenarios {
   )
 }
 
+test "the details show what each stretch measured" with scenarios {
+  melting = [
+    Outage { day: 2, insides: [5.6, 5.7, 5.8] },
+    Outage { day: 4, insides: held_by_ice(30) + rising(5.5, 0.3, 10) },
+  ]
+  fleet = [
+    csv_with_outage("Kirehe-1", rising(4.5, 0.4, 13)),
+    to_csv("Nyanza-1", scripted_rows(melting)),
+  ]
+  expect_report(
+    fleet,
+    "--measured --details --hot-day 43",
+    """
+      Cautious holdover in a 43 °C room, until the inside passes 8 °C
+      Rank  Unit      Minutes    Holdover  Basis              Fitted up to  Outage checks
+         1  Kirehe-1       57  0 h 57 min  warmed 2026-06-03  2026-06-07    1 warmed faster
+         2  Nyanza-1      328  5 h 28 min  warmed 2026-06-04  2026-06-07    1 stayed colder, 1 inconclusive
+
+      Kirehe-1
+      Fitted to 7 days from 2026-06-01 to 2026-06-07
+      Time constant 39.0 h, with a standard error of 0.1%
+      The compressor cools by 1.9 °C an hour
+      Holdover is measured, starting from 5.5 °C
+      Outage                                Predicted rise  Actual rise  Check          Measured
+      2026-06-03 06:00 to 2026-06-03 12:00          2.8 °C       4.8 °C  warmed faster  warmed, 57 min
+
+      Nyanza-1
+      Fitted to 7 days from 2026-06-01 to 2026-06-07
+      Time constant 39.1 h, with a standard error of 0.0%
+      The compressor cools by 1.9 °C an hour
+      Holdover is measured, starting from 5.5 °C
+      Outage                                Predicted rise  Actual rise  Check          Measured
+      2026-06-02 06:00 to 2026-06-02 07:00          0.5 °C       0.2 °C  inconclusive
+      2026-06-04 06:00 to 2026-06-05 01:30          7.5 °C       3.2 °C  stayed colder  warmed, 328 min
+      """,
+  )
+}
+
+test "a stretch that warmed overrules a longer one that stayed cold, but only if it counts"
+    with scenarios {
+  cold = Outage { day: 2, insides: held_by_ice(41) }
+  began_warm = Outage { day: 4, insides: rising(7.1, 0.24, 6) }
+  melted = Outage { day: 6, insides: held_by_ice(20) + rising(5.5, 0.5, 7) }
+  fleet = [
+    to_csv("Rusizi-1", scripted_rows([cold, Outage { day: 5, insides: [5, 5.8, 6.5] }])),
+    to_csv("Rusizi-2", scripted_rows([cold, Outage { day: 5, insides: [5, 5.8, 6.4] }])),
+    to_csv("Rusizi-3", scripted_rows([cold, began_warm, melted])),
+  ]
+  expect_report(
+    fleet,
+    "--measured --details",
+    """
+      Cautious holdover in a 35 °C room, until the inside passes 8 °C
+      Rank  Unit      Minutes    Holdover  Basis                  Fitted up to  Outage checks
+         1  Rusizi-1       21  0 h 21 min  warmed 2026-06-05      2026-06-07    1 warmed faster, 1 inconclusive
+         2  Rusizi-3      274  4 h 34 min  warmed 2026-06-06      2026-06-07    1 matched, 1 stayed colder, 1 inconclusive
+         3  Rusizi-2      447  7 h 27 min  still cold 2026-06-02  2026-06-07    1 warmed faster, 1 inconclusive
+
+      Rusizi-1
+      Fitted to 7 days from 2026-06-01 to 2026-06-07
+      Time constant 39.0 h, with a standard error of 0.0%
+      The compressor cools by 1.9 °C an hour
+      Holdover is measured, starting from 5.5 °C
+      Outage                                Predicted rise  Actual rise  Check          Measured
+      2026-06-02 06:00 to 2026-06-03 02:00          7.6 °C       0.0 °C  inconclusive   still cold, 447 min
+      2026-06-05 06:00 to 2026-06-05 07:00          0.5 °C       1.5 °C  warmed faster  warmed, 21 min
+
+      Rusizi-3
+      Fitted to 7 days from 2026-06-01 to 2026-06-07
+      Time constant 39.0 h, with a standard error of 0.1%
+      The compressor cools by 1.9 °C an hour
+      Holdover is measured, starting from 5.5 °C
+      Outage                                Predicted rise  Actual rise  Check          Measured
+      2026-06-02 06:00 to 2026-06-03 02:00          7.6 °C       0.0 °C  inconclusive   still cold, 447 min
+      2026-06-04 06:00 to 2026-06-04 08:30          1.0 °C       1.2 °C  matched
+      2026-06-06 06:00 to 2026-06-06 19:00          5.4 °C       3.5 °C  stayed colder  warmed, 274 min
+
+      Rusizi-2
+      Fitted to 7 days from 2026-06-01 to 2026-06-07
+      Time constant 39.0 h, with a standard error of 0.0%
+      The compressor cools by 1.9 °C an hour
+      Holdover is measured, starting from 5.5 °C
+      Outage                                Predicted rise  Actual rise  Check          Measured
+      2026-06-02 06:00 to 2026-06-03 02:00          7.6 °C       0.0 °C  inconclusive   still cold, 447 min
+      2026-06-05 06:00 to 2026-06-05 07:00          0.5 °C       1.4 °C  warmed faster
+      """,
+  )
+}
+
 test "a unit's rows may be spread over several files, in any order and with repeats"
     with scenarios {
   text = Fridge {}.csv()

@@ -5,7 +5,7 @@ import ./faults { Fault }
 import ./holdover { HotRoom }
 import ./local_time
 import ./logs { Celsius }
-import ./measured { Kind }
+import ./measured { Baseline, Kind }
 import ./outages { Check, Verdict, cold_limit }
 import ./units { Assessment, Fit, Outcome }
 
@@ -147,7 +147,7 @@ fn what_is_stuck(fault: Fault) -> Text {
 }
 
 // Shows a unit's model and its checks. A unit that couldn't be fitted has none to show.
-pub fn details(one: Assessment) -> Text {
+pub fn details(one: Assessment, is_measuring: Bool = false) -> Text {
   fit = one.fit else return ""
   var lines: List<Text> = [
     "\n{printf.replace_control_chars(one.unit)}",
@@ -165,22 +165,36 @@ pub fn details(one: Assessment) -> Text {
     )
   }
 
-  lines.join("\n") + "\n" + check_table(fit)
+  if one.outcome is :measured(_) {
+    baseline = one.baseline else panic("a unit that was measured has one")
+    lines.push("Holdover is measured, starting from {celsius(baseline.start)}")
+  }
+
+  lines.join("\n") + "\n" + check_table(fit, one.baseline, is_measuring)
 }
 
 fn time_constant(leak: F64) -> Text { "{(1.0 / leak).to_fixed(1)} h" }
 
-fn check_table(fit: Fit) -> Text {
+fn check_table(fit: Fit, baseline: Baseline?, is_measuring: Bool) -> Text {
   if fit.checks.is_empty() { return "" }
-  var rows: List<List<Text>> = [["Outage", "Predicted rise", "Actual rise", "Check"]]
+  var rows: List<List<Text>> = [["Outage", "Predicted rise", "Actual rise", "Check", "Measured"]]
   for one in fit.checks {
     rows.push([
       period(one.first, one.last),
       "{one.predicted_rise.to_fixed(1)} °C",
       "{one.observed_rise.to_fixed(1)} °C",
       verdict_words(one.verdict),
+      measurement(one, baseline),
     ])
   }
 
+  if not is_measuring { remove_column(edit rows, "Measured") }
   unicode.format_table(rows, [:left, :right, :right])
+}
+
+// Blank if the stretch doesn't count, or the unit can't be measured.
+fn measurement(checked: Check, baseline: Baseline?) -> Text {
+  known = baseline else return ""
+  figure = measured.figure(checked, known) else return ""
+  "{kind_words(figure.kind)}, {figure.minutes} min"
 }

@@ -66,6 +66,19 @@ test "the details give a check that failed its own verdict" {
   expect details(units.assess(Fridge { outage_leak_factor }.log(), 35)).ends_with("  {words}\n")
 }
 
+test "where the model's holdover is longer, the details keep it and still show the figure" {
+  lines = details(units.assess_measured(Fridge {}.log(), 35), is_measuring: true).lines()
+  expect lines[lines.size - 3].starts_with("Holdover assumes a time constant")
+  expect lines[lines.size - 1].ends_with("matched  still cold, 119 min")
+}
+
+test "a unit that can't be measured has the column of measurements, left blank" {
+  rows = with_frozen_inside(Fridge {}.rows(), hour(470), hour(480))
+  lines = details(units.assess_measured(logs.Log("A", rows), 35), is_measuring: true).lines()
+  expect lines[lines.size - 2].ends_with("Check    Measured")
+  expect lines[lines.size - 1].ends_with("matched")
+}
+
 test "frozen runs go in order, between the stuck sensors and the missing values" {
   // The door opens at 09:03, which splits the first outage. The log ends during the second,
   // whose reading at 20:50 happens to be the frozen value too.
