@@ -101,6 +101,17 @@ spec fn Check.has_its_frozen_run(self, outage_steps: [Step], days: [Day], latest
   }
 }
 
+// The check has the span of its own whole stretch.
+spec fn Check.has_its_span(self, outage_steps: [Step]) -> Bool {
+  any end in 0..=outage_steps.size {
+    any first in 0..end {
+      is_stretch(outage_steps, first, end)
+        and @first == outage_steps[first].start.time
+        and identical(@span, span_of(outage_steps[first..end]))
+    }
+  }
+}
+
 pub fn check_all(outage_steps: [Step], days: [Day], latest: Model) -> List<Check> {
   claim result.is_empty() == outage_steps.is_empty()
 
@@ -112,6 +123,8 @@ pub fn check_all(outage_steps: [Step], days: [Day], latest: Model) -> List<Check
   claim every one in result {
     if one.frozen is not none { one.verdict is :inconclusive | :warmed_faster }
   }
+
+  claim every one in result { one.has_its_span(outage_steps) }
 
   var checks = List<Check>(), start = 0
   for at, step in outage_steps {
@@ -151,6 +164,7 @@ fn days_around(days: [Day], moment: Moment) -> [Day] {
 fn check_stretch(stretch: [Step], fitted: Model) -> Check {
   claim result.first == stretch[0].start.time and result.last == stretch[stretch.size - 1].end.time
   claim is_first_frozen_run(result.frozen, stretch, fitted)
+  claim identical(result.span, span_of(stretch))
   claim if result.frozen is not none { result.verdict is :inconclusive | :warmed_faster }
 
   initial = degrees(stretch[0].start.inside)
@@ -175,8 +189,12 @@ fn check_stretch(stretch: [Step], fitted: Model) -> Check {
     fitted_leak: fitted.leak,
     observed_leak: leak,
     frozen,
-    span: spans.find([stretch[0].start] + stretch.map(step => step.end)),
+    span: span_of(stretch),
   }
+}
+
+fn span_of(stretch: [Step]) -> Span? {
+  spans.find([stretch[0].start] + stretch.map(step => step.end))
 }
 
 table judge(was_warmer: Bool, was_frozen: Bool, warmed_enough: Bool, was_colder: Bool) -> Verdict {

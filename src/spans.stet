@@ -68,6 +68,11 @@ fn bounds(readings: [Reading]) -> (Int, Int)? {
 
   var first = 0, warmest = readings[0].inside
   for at in 1..end {
+    invariant any earlier in 0..at { readings[earlier].inside == warmest }
+    invariant every earlier in 0..at { readings[earlier].inside <= warmest }
+    invariant 0 <= first < at and (first == 0 or is_cooled(readings, first))
+    invariant every later in first + 1..at { not is_cooled(readings, later) }
+
     if warmest - readings[at].inside >= min_cooling { first = at }
     warmest = max(warmest, readings[at].inside)
   }
