@@ -39,14 +39,23 @@ def check_demo():
         assert re.findall(r"(\S+) +leaks", text) == ["Kirehe-1"], text
         assert re.findall(r"(\S+) +inside sensor stuck", text) == ["Rubavu-1"], text
 
+        # Measuring helps just the unit whose stock lags, and still promises no more than the truth.
+        text = report(lines, "--hot-day", str(room), "--measured")
+        measured = ranking(text)
+        (lagging,) = [fridge for fridge in FLEET if fridge.load]
+        minutes = measured.pop(lagging.name)
+        assert promised.pop(lagging.name) < minutes <= lagging.true_holdover(room), text
+        assert measured == promised, text
+
 
 def check_large():
     """A year of ten-minute readings from each of 50 units, with an outage every week."""
     fridge = Fridge("", 50, outages=[(week * 168 + 18, 8) for week in range(52)])
     year = list(fridge.lines(365))
-    promised = ranking(report(f"unit-{n}{line}" for n in range(50) for line in year))
-    assert len(promised) == 50, promised
-    assert all(0.75 <= minutes / fridge.true_holdover(35) <= 1 for minutes in promised.values())
+    for options in ([], ["--measured"]):
+        promised = ranking(report((f"unit-{n}{line}" for n in range(50) for line in year), *options))
+        assert len(promised) == 50, promised
+        assert all(0.75 <= minutes / fridge.true_holdover(35) <= 1 for minutes in promised.values())
 
 
 check_demo()
