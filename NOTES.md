@@ -82,6 +82,7 @@ With `--measured`:
   span lasts 4 hours or more, and doesn't count if not.
 - A stretch that begins above 8 °C has no span. A span of one reading has a figure of 0, which counts
   if the stretch warmed.
+- A span may begin in the 30 minutes after a gap, like any check. That never moves the unit's start.
 - A stretch's figure is its span's degree-minutes of (room − inside), over (hot day − start), times
   0.7. It's scaled by (8 − start) / (8 − the span's first reading), and by (the check's leak) / (the
   routine leak), each only if that's under 1. It's rounded down, is never below 0, and is 0 from a
