@@ -140,6 +140,8 @@ pub fn check_all(outage_steps: [Step], days: [Day], latest: Model) -> List<Check
     if outage_steps.get(at + 1) is some(next) and next.start.time == step.end.time { continue }
     stretch = outage_steps[start..=at]
     checked = check_stretch(stretch, model_at(stretch[0].start.time, days, latest))
+
+    // The claims on each check's frozen run and span both rest on this.
     prove is_stretch(outage_steps, start, at + 1)
     checks.push(checked)
     start = at + 1
