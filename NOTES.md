@@ -88,6 +88,7 @@ With `--measured`:
   routine leak), each only if that's under 1. It's rounded down, is never below 0, and is 0 from a
   start of 8 °C or more.
 - The measured holdover is the shortest warmed figure, or else the longest still cold one. Of equal
-  whole minutes, the latest stretch wins. Its date is the stretch's first, even if the span begins later.
+  whole minutes, the latest stretch wins. Its date is the stretch's first, even if the span begins
+  later.
 - A unit gets the longer of that and the model's holdover, and the model wins a tie. A unit with
   neither keeps the model's reason.
