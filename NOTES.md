@@ -1,7 +1,9 @@
 # Notes
 
 ## Open questions about the spec
-None.
+- Should a repair wipe out what the earlier rows say about the readings after it? The ticket for
+  `--repaired` leaves those rows out, but then a door opening, a gap or a stuck sensor that runs up to
+  the repair would go unseen, against rules 1, 9 and 5. Those rules are kept, as the last section says.
 
 ## Rules that must always hold
 1. A reading taken while the door was open, or just after it closed, never enters the fit.
@@ -18,6 +20,9 @@ None.
 10. A measured holdover is never longer than the figure of a counted stretch in which the unit warmed.
 11. Repeating a stretch's last reading never lengthens its span.
 12. With `--measured`, no unit loses its holdover or gets a shorter one.
+13. No reading from before a unit's repair enters its fit or its outage checks.
+14. A repaired unit gets no holdover without an outage recorded since its repair.
+15. Naming one unit as repaired never changes another's holdover, checks, insulation flag or faults.
 
 ## Other rules
 - A door is open from a row that says so until a later row says that it's closed. "Just after" is the
@@ -65,8 +70,8 @@ None.
 - The routine leak is the largest of the fit plus three standard errors, the last 3 usable days' own,
   and the last one's own if that's 15% or more above the fit. If an outage leaked more than the fit
   of its time, the routine leak is scaled up to match.
-- An old outage still limits the holdover, or withholds the model's. After a repair, pass only the
-  newer logs.
+- An old outage still limits the holdover, or withholds the model's, unless it was before a repair
+  that `--repaired` gives.
 - Insulation is flagged if the last 14 usable days leak 15% more than an earlier period, or the last
   3 leak 50% more, by over three standard errors. A short log is split in half, and needs 10 days.
 - Units with equal holdover, and those with none, are listed by name.
@@ -92,3 +97,13 @@ With `--measured`:
   later.
 - A unit gets the longer of that and the model's holdover, and the model wins a tie. A unit with
   neither keeps the model's reason.
+
+With `--repaired`:
+- The unit is judged as if its rows from before the repair had been deleted, with three exceptions.
+  - A door that was open before the repair still spoils the readings until 30 minutes after it closed.
+  - The 30 minutes after a gap still aren't routine, though the gap began before the repair.
+  - A stuck spell that runs across the repair is still a fault, and its readings are left out. If it's
+    only long enough with its earlier part, it's listed first, and from its real start. That doesn't go
+    for a door that stays closed, whose 30 days count from the repair.
+- A value with no unit before its `=` can't be read. Spaces around the unit or the time aren't dropped.
+- A malformed log is reported before a unit that isn't in the logs.
