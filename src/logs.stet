@@ -55,6 +55,9 @@ pub type Log {
   pub readonly readings: List<Reading>,
   pub readonly door_marks: List<DoorMark>,
   pub readonly unusable: List<Row>,
+  // The unit is judged from this time on. The earlier rows stay, since they may show that a later
+  // reading can't be trusted.
+  pub repaired: Moment? = none,
 }
   claim every j in 0..@readings.size {
     every i in 0..j { @readings[i].time < @readings[j].time }
@@ -65,6 +68,13 @@ pub type Log {
   claim every j in 0..@unusable.size {
     every i in 0..j { @unusable[i].time <= @unusable[j].time }
   }
+
+// Whether a row for this time is one that the unit is judged on.
+pub fn Log.counts(self, time: Moment) -> Bool {
+  claim result == not (@repaired is some(repair) and time < repair)
+
+  time >= (@repaired else return true)
+}
 
 // The log has every one of these rows, and no others.
 pub spec fn Log.has_exactly(self, rows: Rows) -> Bool {
@@ -86,6 +96,7 @@ pub fn Conflict.message(self) -> Text {
 // Puts the rows in order. Exports often overlap, so a repeated row counts once.
 pub fn Log.new(unit: Str, take rows: Rows) -> Log {
   claim if succeeds { result.unit == unit and result.has_exactly(old rows) }
+  claim if succeeds { result.repaired is none }
   claim fails == any one in (old rows).readings {
     any other in (old rows).readings { one.time == other.time and one != other }
   }

@@ -56,8 +56,12 @@ spec fn is_undisturbed(log: Log, found: [Fault], step: Step) -> Bool {
 }
 
 spec fn is_just_after_outage(log: Log, time: Moment) -> Bool {
-  (any one in log.readings { one.compressor == :outage and 0s <= time - one.time <= 30m })
-    or any row in log.unusable { row.compressor == :outage and 0s <= time - row.time <= 30m }
+  (any one in log.readings {
+    one.compressor == :outage and log.counts(one.time) and 0s <= time - one.time <= 30m
+  })
+    or any row in log.unusable {
+      row.compressor == :outage and log.counts(row.time) and 0s <= time - row.time <= 30m
+    }
 }
 
 spec fn is_just_after_gap(log: Log, time: Moment) -> Bool {
@@ -72,7 +76,8 @@ spec fn is_joinable(log: Log, found: [Fault], at: Int) -> Bool {
   if not (1 <= at < log.readings.size) { return false }
   start = log.readings[at - 1]
   end = log.readings[at]
-  start.compressor == end.compressor
+  log.counts(start.time)
+    and start.compressor == end.compressor
     and end.time - start.time <= 30m
     and (every row in log.unusable { row.time <= start.time or row.time >= end.time })
     and is_trustworthy(log, found, start)
@@ -130,13 +135,13 @@ fn follows_outage(log: Log, time: Moment) -> Bool {
   first_reading = log.readings.partition_point(one => time - one.time > restart_time)
   for one in log.readings[first_reading..] {
     if one.time > time { break }
-    if one.compressor == :outage { return true }
+    if one.compressor == :outage and log.counts(one.time) { return true }
   }
 
   first_row = log.unusable.partition_point(row => time - row.time > restart_time)
   for row in log.unusable[first_row..] {
     if row.time > time { break }
-    if row.compressor == :outage { return true }
+    if row.compressor == :outage and log.counts(row.time) { return true }
   }
 
   false
@@ -169,6 +174,12 @@ pub fn screen(log: Log, found: [Fault]) -> Screened {
     not is_just_after_gap(log, step.start.time) and not is_just_after_gap(log, step.end.time)
   }
 
+  // No step has a reading from before the unit's repair.
+  claim if log.repaired is some(repair) {
+    (every step in result.routine.steps { repair <= step.start.time < step.end.time })
+      and every step in result.outage_steps { repair <= step.start.time < step.end.time }
+  }
+
   // Every step is two neighboring readings of the log, and every good pair is a step.
   claim are_from_log(result.routine.steps, log, found)
   claim are_from_log(result.outage_steps, log, found)
@@ -183,6 +194,7 @@ pub fn screen(log: Log, found: [Fault]) -> Screened {
 
     start = log.readings[at - 1]
     end = log.readings[at]
+    if not log.counts(start.time) { continue }
     if start.compressor != end.compressor or end.time - start.time > max_gap { continue }
     if has_unusable_row_between(log, start.time, end.time) { continue }
     if not (can_trust(log, found, start) and can_trust(log, found, end)) { continue }
