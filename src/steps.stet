@@ -167,7 +167,7 @@ pub fn screen(log: Log, found: [Fault]) -> Screened {
   claim every step in result.routine.steps { is_undisturbed(log, found, step) }
   claim every step in result.outage_steps { is_undisturbed(log, found, step) }
   claim result.outage_steps.is_empty()
-    or any reading in log.readings { reading.compressor == :outage }
+    or any reading in log.readings { reading.compressor == :outage and log.counts(reading.time) }
 
   // Nobody saw what happened in a gap, so no routine step has a reading from just after one.
   claim every step in result.routine.steps {

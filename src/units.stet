@@ -18,6 +18,7 @@ const max_fit_age_days = 7
 pub table Refusal | message: Str {
   stuck_sensor    | "a sensor is still stuck"
   no_outage       | "no recorded outage"
+  no_new_outage   | "no recorded outage since its repair"
   too_few_days    | "fewer than 5 days of usable routine readings"
   erratic         | "its routine readings don't fit the model"
   out_of_date     | "no usable routine readings in the last 7 days of its log"
@@ -46,6 +47,7 @@ pub fn Fit.last_date(self) -> time.Date { @recent[@recent.size - 1].date }
 
 pub data Assessment {
   unit: Text,
+  repaired: Moment? = none,
   faults: List<Fault>,
   unusable: List<Moment>,
   worsening: Worsening?,
@@ -54,8 +56,14 @@ pub data Assessment {
   outcome: Outcome,
 }
 
+// Only an outage since the unit's repair counts, here and below.
 spec fn has_outage(log: Log) -> Bool {
-  any reading in log.readings { reading.compressor == :outage }
+  any reading in log.readings { reading.compressor == :outage and log.counts(reading.time) }
+}
+
+spec fn has_no_outage_row(log: Log) -> Bool {
+  not has_outage(log)
+    and every row in log.unusable { row.compressor != :outage or not log.counts(row.time) }
 }
 
 spec fn is_still_stuck(found: [Fault]) -> Bool {
@@ -97,8 +105,8 @@ spec fn Assessment.is_justified(self, log: Log, room: HotRoom) -> Bool {
       and holdover.is_cautious_start(baseline.start, fit.peaks)
       and measured.is_deciding(figure, fit.checks, baseline)
     :refused(:stuck_sensor) => is_still_stuck(@faults)
-    :refused(:no_outage) => not has_outage(log)
-      and every row in log.unusable { row.compressor != :outage }
+    :refused(:no_outage) => has_no_outage_row(log) and log.repaired is none
+    :refused(:no_new_outage) => has_no_outage_row(log) and log.repaired is not none
     :refused(:too_few_days | :erratic) => @fit is none
     :refused(:out_of_date) => @fit is some(fit) and fit.is_out_of_date(log)
     :refused(:warmed_faster) => @fit is some(fit) and fit.is_contradicted()
@@ -108,7 +116,7 @@ spec fn Assessment.is_justified(self, log: Log, room: HotRoom) -> Bool {
 
 // Goes by the model alone.
 pub fn assess(log: Log, room: HotRoom) -> Assessment {
-  claim result.unit == log.unit
+  claim result.unit == log.unit and result.repaired == log.repaired
   claim result.faults == faults.find(log)
   claim result.is_justified(log, room)
   claim result.outcome is not :measured(_) and result.baseline is none
@@ -145,8 +153,16 @@ pub fn assess(log: Log, room: HotRoom) -> Assessment {
   }
 
   worsening = insulation.worsening(days)
-  unusable = log.unusable.map(row => row.time)
-  Assessment { unit: log.unit, faults: found, unusable, worsening, fit, outcome }
+  unusable = log.unusable.map(row => row.time).filter(moment => log.counts(moment))
+  Assessment {
+    unit: log.unit,
+    repaired: log.repaired,
+    faults: found,
+    unusable,
+    worsening,
+    fit,
+    outcome,
+  }
 }
 
 // Gives the unit the longer of the model's holdover and the measured one.
@@ -204,9 +220,10 @@ table refusal_of_fit_error(error: model.FitError) -> Refusal {
 
 fn refusal_of_log(log: Log, found: [Fault]) -> Refusal? {
   if is_withheld_by_sensor(found) { return :stuck_sensor }
-  is_outage_recorded = log.readings.any(reading => reading.compressor == :outage)
-    or log.unusable.any(row => row.compressor == :outage)
-  if is_outage_recorded { none } else { :no_outage }
+  is_outage_recorded = log.readings.any(one => one.compressor == :outage and log.counts(one.time))
+    or log.unusable.any(row => row.compressor == :outage and log.counts(row.time))
+  if is_outage_recorded { return none }
+  if log.repaired is none { :no_outage } else { :no_new_outage }
 }
 
 fn refusal_of_fit(log: Log, fit: Fit) -> Refusal? {

@@ -446,3 +446,33 @@ test "the model wins a tie with a measured holdover" {
   expect measured.deciding_figure(fit.checks, baseline)?.minutes == 0
   expect one.outcome is :promised(promise) and promise.minutes == 0
 }
+
+fn repaired_at(repair: Moment, take log: Log) -> Log {
+  log.repaired = repair
+  log
+}
+
+test "a repaired unit needs an outage since its repair, and 5 usable days" {
+  // The outage's last row is 10 minutes before hour 246, and the log ends at hour 480.
+  (repair, reason) = each(
+    (hour(246) - 10m, Refusal.unconfirmed),
+    (hour(246) - 10m + 1s, Refusal.no_new_outage),
+    (hour(480), Refusal.no_new_outage),
+  )
+  is_measuring = each(false, true)
+  one = assess_as_asked(repaired_at(repair, Fridge {}.log()), 35, is_measuring)
+  expect one.outcome == :refused(reason)
+
+  late = repaired_at(hour(16 * 24), Fridge { outages: [(17 * 24, 6)] }.log())
+  expect assess_as_asked(late, 35, is_measuring).outcome == :refused(:too_few_days)
+}
+
+test "a row with a missing value only counts, as a fault or an outage, from the repair on" {
+  var rows = Fridge { outages: [] }.rows()
+  time = hour(48) + 5m
+  rows.unusable.push(logs.Row { time, inside: 4, room: none, compressor: :outage })
+  counted = assess(repaired_at(time, Log("A", rows)), 35)
+  expect counted.unusable == [time] and counted.outcome == :refused(:unconfirmed)
+  left_out = assess(repaired_at(time + 1s, Log("A", rows)), 35)
+  expect left_out.unusable.is_empty() and left_out.outcome == :refused(:no_new_outage)
+}
