@@ -355,3 +355,34 @@ pub fn find(log: Log) -> List<Fault> {
   prove every sensor: Sensor { has_every_fault_of(of_sensors, rows, sensor) }
   of_sensors + (false_outages(rows) + stuck_spells(door))
 }
+
+// A repaired unit's faults are those of its rows since then. But a sensor that was stuck before the
+// repair and stayed so is still stuck, however little of the spell is left.
+pub fn to_report(log: Log) -> List<Fault> {
+  claim if log.repaired is none { result == find(log) }
+  claim if log.repaired is some(repair) {
+    (every fault in find(log.since(repair)) { result.has(fault) }) and every fault in result {
+      find(log.since(repair)).has(fault)
+        or (find(log).has(fault) and fault.first < repair <= fault.last)
+    }
+  }
+
+  // A repair never hides a sensor that goes on being stuck.
+  claim every spell in find(log) {
+    if log.repaired is some(repair)
+        and spell.first < repair <= spell.last
+        and spell.signal is not :door(:closed) {
+      any fault in result { fault.signal == spell.signal and fault.last == spell.last }
+    }
+  }
+
+  whole = find(log)
+  repair = log.repaired else return whole
+  later = find(log.since(repair))
+  across = whole.filter(
+    spell => spell.first < repair <= spell.last
+      and spell.spoils_readings()
+      and not later.any(fault => fault.signal == spell.signal and fault.last == spell.last)
+  )
+  across + later
+}

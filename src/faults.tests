@@ -143,3 +143,26 @@ test "door events between the readings of a long outage aren't a fault" {
   rows.door_marks += rows.door_marks.map(mark => DoorMark { ..mark, time: mark.time + 5m })
   expect find(Log("A", rows)).is_empty()
 }
+
+test "a stuck spell is left out if it ended before a repair, and reported if it runs across one" {
+  var log = with_signal(working_rows(), :inside(4.4), hour(10), hour(30))
+  spell = Fault { signal: :inside(4.4), first: hour(10), last: hour(30), is_ongoing: false }
+  (repair, expected): (Moment?, List<Fault>) = each(
+    (none, [spell]),
+    (hour(10), [spell]),
+    (hour(24), [Fault { ..spell, first: hour(24) }]),
+    (hour(24) + 1s, [spell]),  // under 6 hours are left
+    (hour(30), [spell]),
+    (hour(30) + 1s, []),
+  )
+  log.repaired = repair
+  expect to_report(log) == expected
+}
+
+test "a door that stays closed gets its 30 days from the repair" {
+  var log = with_signal(working_rows(), :door(:closed), hour(0), hour(35 * 24) + 10m)
+  log.repaired = hour(5 * 24)
+  expect to_report(log).map(fault => fault.first) == [hour(5 * 24)]
+  log.repaired = hour(6 * 24)
+  expect to_report(log).is_empty()
+}

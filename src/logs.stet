@@ -76,6 +76,20 @@ pub fn Log.counts(self, time: Moment) -> Bool {
   time >= (@repaired else return true)
 }
 
+// The log as it would be if its rows from before `start` had been deleted.
+pub fn Log.since(self, start: Moment) -> Log {
+  claim result.readings == @readings.filter(reading => reading.time >= start)
+  claim result.door_marks == @door_marks.filter(mark => mark.time >= start)
+  claim result.unusable == @unusable.filter(row => row.time >= start)
+
+  Log {
+    unit: @unit,
+    readings: @readings.filter(reading => reading.time >= start),
+    door_marks: @door_marks.filter(mark => mark.time >= start),
+    unusable: @unusable.filter(row => row.time >= start),
+  }
+}
+
 // The log has every one of these rows, and no others.
 pub spec fn Log.has_exactly(self, rows: Rows) -> Bool {
   (every reading in rows.readings { @readings.has(reading) })

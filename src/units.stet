@@ -117,13 +117,13 @@ spec fn Assessment.is_justified(self, log: Log, room: HotRoom) -> Bool {
 // Goes by the model alone.
 pub fn assess(log: Log, room: HotRoom) -> Assessment {
   claim result.unit == log.unit and result.repaired == log.repaired
-  claim result.faults == faults.find(log)
+  claim result.faults == faults.to_report(log)
   claim result.is_justified(log, room)
   claim result.outcome is not :measured(_) and result.baseline is none
 
   // The fit, its checks and the insulation flag see only what passed the screen, which was given
   // the faults that are reported. Of that, only the checks see the outages.
-  spec passed = steps.screen(log, faults.find(log))
+  spec passed = steps.screen(log, faults.to_report(log))
   spec usable = model.usable_days(passed.routine)
   claim identical(result.worsening, insulation.worsening(usable))
   claim (result.fit is not none) == (model.fit(usable.last_items(14)) returns _)
@@ -134,7 +134,7 @@ pub fn assess(log: Log, room: HotRoom) -> Assessment {
       and fit.peaks == peaks.since(fit.recent[0].date, passed.routine)
   }
 
-  found = faults.find(log)
+  found = faults.to_report(log)
   screened = steps.screen(log, found)
   days = model.usable_days(screened.routine)
   recent = days.last_items(model.window_days)
@@ -260,7 +260,7 @@ pub fn rank(all_logs: [Log], room: HotRoom, is_measuring: Bool = false) -> List<
   claim is_permutation(result, all_logs.map(log => assess_as_asked(log, room, is_measuring)))
   claim every one in result {
     any log in all_logs {
-      one.unit == log.unit and one.faults == faults.find(log) and one.is_justified(log, room)
+      one.unit == log.unit and one.faults == faults.to_report(log) and one.is_justified(log, room)
     }
   }
 

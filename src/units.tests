@@ -476,3 +476,40 @@ test "a row with a missing value only counts, as a fault or an outage, from the 
   left_out = assess(repaired_at(time + 1s, Log("A", rows)), 35)
   expect left_out.unusable.is_empty() and left_out.outcome == :refused(:no_new_outage)
 }
+
+test "a sensor that stays stuck after a repair doesn't pass for a unit that stays cold" {
+  // It sticks for a day before the repair, and for the first 5 hours of an outage after it.
+  rows = Fridge { is_door_used: false }.rows()
+  log = repaired_at(hour(240), with_inside(rows, 4.55, hour(216), hour(245)))
+  one = assess_measured(log, 35)
+  expect one.outcome == :refused(:unconfirmed)
+  expect one.faults.map(fault => (fault.first, fault.last)) == [(hour(216), hour(245))]
+
+  // With the earlier rows deleted, it would.
+  expect assess_measured(log.since(hour(240)), 35).outcome is :measured(_)
+}
+
+type RepairHour = Int where 0 <= it <= 12 * 24
+
+test "away from doors, gaps and stuck sensors, a repair is the same as deleting the earlier rows" (
+  repair_hour: RepairHour,
+  outage_hour: RepairHour,
+  outage_leak: OutageLeak,
+  is_measuring: Bool,
+) {
+  set_time_limit(120s)
+  fridge = Fridge {
+    days: 12,
+    final_leak_factor: 1.5,
+    outage_leak_factor: F64(outage_leak) / 100.0,
+    outages: [(outage_hour, 10), (200, 6)],
+    restart_minutes: 20,
+    is_door_used: false,
+  }
+
+  repair = hour(repair_hour)
+  var rest = assess_as_asked(Log("A", with_gap(fridge.rows(), hour(0), repair)), 35, is_measuring)
+  rest.repaired = repair
+  if rest.outcome == :refused(:no_outage) { rest.outcome = :refused(:no_new_outage) }
+  expect assess_as_asked(repaired_at(repair, fridge.log()), 35, is_measuring) == rest
+}
