@@ -8,6 +8,11 @@ pub fn parse(text: Str) -> Moment? {
   time.parse("{text}:00+02:00") else time.parse("{text}+02:00") else time.parse(text)
 }
 
+// Reads a date such as "2026-03-01", and returns the midnight that begins it.
+pub fn parse_midnight(text: Str) -> Moment? {
+  time.Date.parse(text).map(day => day.start_of_day() - utc_offset)
+}
+
 pub fn date(moment: Moment) -> time.Date { time.date(moment + utc_offset) }
 
 pub fn format(moment: Moment) -> Text {
