@@ -6,6 +6,7 @@ import system
 import ./holdover
 import ./log_files { BadLine, Fleet }
 import ./logs
+import ./repairs { Repair }
 import ./report
 import ./units
 
@@ -14,12 +15,15 @@ data Options {
   files: Files,  // CSV logs with the columns unit, time, inside_c, room_c, compressor and door
   hot_day: holdover.HotRoom = 35,  // the room's temperature on a hot day, in °C
   measured: Bool,  // use the holdover that a unit's outages showed, if the model's is shorter
+  repaired: List<Repair>,  // judge a unit only from this time or date on
   details: Bool,  // also show each unit's model and outage checks
 }
 
 type Files = List<cli.File> where it.size > 0
 
-Options is cli.Cli { files as "LOG", hot_day as "--hot-day CELSIUS" }
+Options is cli.Cli {
+  files as "LOG", hot_day as "--hot-day CELSIUS", repaired as "--repaired UNIT=TIME"
+}
 
 // The ways that a run can fail. Each one holds the message for the user.
 type Failure = bad_log(Text) | read_failed(Text)
@@ -53,11 +57,15 @@ fn report_error(exit_code: u8, message: Str) -> u8 {
 
 fn main() -> u8 {
   options = cli.read<Options>("holdover") catch e { return cli.report(e) }
-  all_logs = read_logs(options.files) catch failure {
+  var all_logs = read_logs(options.files) catch failure {
     return match failure {
       :bad_log(message) => report_error(1, message)
       :read_failed(message) => report_error(2, message)
     }
+  }
+
+  repairs.mark(edit all_logs, options.repaired) catch unknown {
+    return report_error(2, "the repaired unit \"{unknown.unit}\" isn't in the logs")
   }
 
   ranked = units.rank(all_logs, options.hot_day, options.measured)

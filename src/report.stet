@@ -16,6 +16,7 @@ pub fn summary(ranked: [Assessment], room: HotRoom, is_measuring: Bool = false) 
     refusals(ranked),
     worsening(ranked),
     sensor_faults(ranked),
+    repairs(ranked),
   ]
   sections.filter(text => not text.is_empty()).join("\n")
 }
@@ -144,6 +145,15 @@ fn what_is_stuck(fault: Fault) -> Text {
     :door(:closed) => "door unused or its sensor stuck closed"
     :missing(sensor) => "{sensor} sensor stuck with no usable value"
   }
+}
+
+fn repairs(ranked: [Assessment]) -> Text {
+  var rows = List<List<Text>>()
+  for one in ranked {
+    if one.repaired is some(time) { rows.push([one.unit, local_time.format(time)]) }
+  }
+
+  section("Judged only since a repair", rows)
 }
 
 // Shows a unit's model and its checks. A unit that couldn't be fitted has none to show.

@@ -174,18 +174,24 @@ pub data Outage { day: Int, insides: List<Celsius> }
 
 // A hand-made log, with a reading every half hour from 2026-06-01. Between its outages, the inside
 // rises from 3.5 to 5.5 °C in 4 hours, and then is cooled for an hour.
-pub fn scripted_rows(outages: [Outage], days: Int = 7, leak_doubles_at: Moment? = none) -> Rows {
+pub fn scripted_rows(
+  outages: [Outage],
+  days: Int = 7,
+  leak_doubles_at: Moment? = none,
+  leak_mended_at: Moment? = none,
+) -> Rows {
   var rows = Rows {}, inside: Celsius = 4.1, compressor = Compressor.on
   for n in 0..days * 48 {
     time = june(1) + n * 30m
     scripted = outages.filter_map(one => one.insides.get(n - (one.day - 1) * 48 - 12))
+    is_mended = leak_mended_at is some(end) and time >= end
     (inside, compressor) = if scripted.first() is some(value) {
       (value, :outage)
     } else if compressor == :outage or inside >= 5.5 {
       (4.8, :on)
     } else if compressor == :on {
       if inside == 4.8 { (4.1, :on) } else { (3.5, :off) }
-    } else if leak_doubles_at is some(first) and time >= first {
+    } else if leak_doubles_at is some(first) and time >= first and not is_mended {
       (inside + 0.5, :off)
     } else {
       (inside + 0.25, :off)
