@@ -48,15 +48,36 @@ def check_demo():
         assert measured == promised, text
 
 
+def check_repairs():
+    """Naming one unit changes no other's holdover, checks, insulation flag or faults."""
+    lines = [line for fridge in FLEET for line in fridge.lines(56)]
+
+    def about_others(text, name):
+        summary, *details = re.split(r"\n\n(?=\S+\nFitted)", text.strip())
+        rows = re.findall(r"(?m)^(?: +\d+  )?(\w+-1 .*)", summary)
+        return [part.split() for part in rows + details if not part.startswith(name)]
+
+    options = ["--measured", "--details"]
+    before = report(lines, *options)
+    for fridge in FLEET:
+        after = report(lines, *options, "--repaired", f"{fridge.name}=2026-04-01 12:00")
+        assert f"Judged only since a repair\n{fridge.name}  2026-04-01 12:00\n" in after, after
+        assert about_others(after, fridge.name) == about_others(before, fridge.name), after
+        assert len(about_others(after, fridge.name)) >= 2 * (len(FLEET) - 1), after
+        assert ranking(after).get(fridge.name, 0) <= fridge.true_holdover(35), after
+
+
 def check_large():
     """A year of ten-minute readings from each of 50 units, with an outage every week."""
     fridge = Fridge("", 50, outages=[(week * 168 + 18, 8) for week in range(52)])
     year = list(fridge.lines(365))
-    for options in ([], ["--measured"]):
+    repairs = [f"--repaired=unit-{n}=2026-03-10" for n in range(50)]
+    for options in ([], ["--measured"], ["--measured", *repairs]):
         promised = ranking(report((f"unit-{n}{line}" for n in range(50) for line in year), *options))
         assert len(promised) == 50, promised
         assert all(0.75 <= minutes / fridge.true_holdover(35) <= 1 for minutes in promised.values())
 
 
 check_demo()
+check_repairs()
 check_large()
