@@ -75,3 +75,84 @@ README.md or NOTES.md names all of these but the first. I saw each one, and each
   that were empty, cut short, doubled, linked or piped. Each was read correctly or refused with a message.
 - Two years of one-minute readings, 60 days of ten-second ones, and 3,000 repaired units. Each took under
   4 seconds. Nothing panicked.
+
+## 2027-01-07, of 3b163e0
+Holdovers are in minutes, in a 35 °C room unless it says otherwise. Each bug's log comes from this script,
+with the bug's own calls added at the end.
+
+```python
+import datetime as dt, math
+def log(unit, tau, lag=1, later_tau=None, outage_hours=4, end=20 * 1440 - 1):
+    air, probe, state = 4.5, 4.5, "off"  # tau is in hours, and lag and end are in minutes
+    for m in range(end + 1):
+        room = 24 - 4 * math.cos(math.tau * (m - 180) / 1440)
+        if 0 <= m - 14820 < 60 * outage_hours: state = "outage"
+        elif air >= 5.5: state = "on"
+        elif air <= 3.5 or state == "outage": state = "off"
+        when = dt.datetime(2026, 3, 1) + dt.timedelta(minutes=m)
+        if m % 10 == 0: print(f"{unit},{when:%F %R},{probe:.1f},{room:.1f},{state},closed")
+        if later_tau and m == 19 * 1440: tau = later_tau
+        air += ((room - air) / tau - 4 * (state == "on")) / 60
+        probe += (air - probe) / lag
+print("unit,time,inside_c,room_c,compressor,door")
+```
+
+### Bug 1: a sound, steady unit with a slow probe is promised far too long
+**Input:** `log("Slow", 30, lag=20); log("Quick", 45)`, and no options. Slow's probe lags the air by 20
+minutes, as one in a glycol vial may. Nothing changes in the 20 days, and there's no noise or door opening.
+
+**The right answer** for Slow is at most 179, or no holdover. From the top of its cycle, its air passes 8 °C
+after 159 minutes, and its own probe does after 179. It shouldn't be ranked after Quick, whose true holdover
+is 239. Rules 4 and 6 in NOTES.md say so. README.md says that a slow probe wasn't tried, but offers
+`--measured` for one, and only warns that the probe gets to 8 °C later than the air.
+
+**It gets 263,** with or without `--measured`, and its check reassures:
+
+```text
+Rank  Unit   Minutes    Holdover  Fitted up to  Outage checks
+   1  Quick      214  3 h 34 min  2026-03-20    1 matched
+   2  Slow       263  4 h 23 min  2026-03-20    1 stayed colder
+```
+
+- I moved the outage through the day's 24 hours. At 19 of them Slow got no holdover, and at the other 5
+  it got 191 to 263, so every promise was too long.
+- A lag of 10 minutes, with twice the cooling, got up to 212 (true 169). With an 8-hour outage, a time
+  constant of 60 hours and a lag of 20 minutes got up to 450 (true 339).
+- A quick probe, with cooling that takes about 15 minutes to build up and fade, got up to 186 (true 159).
+
+### Bug 2: an hour more of the log undoes a leak that had been counted for a whole day
+**Input:** `log("Failed", 126, later_tau=63, outage_hours=12, end=20 * 1440 + 70)`, and no options. The leak
+doubles as 20 March begins, and the log ends at 01:10 on the 21st. The readings are only rounded to 0.1 °C.
+
+**The right answer** is at most the true 334, which is 60 × 63 × ln(29.5 / 27). README.md says that a jump is
+fully counted once it has lasted a whole usable day, and that no estimate was too long for a leak that
+"doubled at least a day before the end". Its gap for a last day under 15% above the fit doesn't apply, since
+this one is about 27% above.
+
+**It gets 402,** though it's flagged. Without the 8 rows of the 21st, it gets 306.
+
+- With 0.04 °C of noise and a time constant that fell from 110 to 55 hours, 12 of 60 logs that ended at
+  01:20 got too long, as did 2 at 02:00, 1 at 06:00 and none at midnight. With a leak that grew 40%, it was
+  22, 18, 3 and none. None did once the jump had lasted two whole days.
+
+### For the owner to decide
+I saw each of these, and the last review lists none. The first two are the worst. They come from README.md's
+rule that a failing compressor only counts after an unbroken 2 hours.
+
+| Case | What the report gave |
+|-|-|
+| A compressor has cooled nothing for 6 days, and one row in every 90 minutes says `off`, as if it trips. The door is shut, and the inside is at 22 °C | 282, ranked after a sound unit, with no flag or fault |
+| The compressor is dead for 2.5 days, the inside is at 17 °C, and the room's value is blank once in 2 hours | 284, and only a fault for the blanks |
+| Ice draws off heat in proportion to the inside's temperature, with `--hot-day 43` and no `--measured` | 260 (true 112), "1 matched". README.md warns only that the model is too short for ice |
+| The probe lags an hour, and the leak is steady for 180 days | 11 of 120 such units were flagged, by 33% to 293% |
+| The leak doubles halfway through 28 days, and the inside read -40 °C for 2 hours in the first half | 25 of 100 such units lost their flag, with no fault. For a single such reading, 5 did |
+| `--measured`, with two exports 5 months apart. The first ends on an outage's day, and the leak triples between them | 119 (true 106), flagged. So the last review's bug doesn't need the seal to fail soon after |
+| A real 4-day outage "warmed faster", and one reading on its fourth day is 0 °C | 273, and a fault that says "with the inside still cold". Without that reading, no holdover |
+
+### What I tried that held
+- 120 steady units with quick probes, over 180 days of changing seasons, with doors, noise and `--measured`.
+  None was flagged, or promised too long.
+- Lone CRs, repeated or unnamed columns, short rows, names that are long or begin with `#`, stray rows from
+  1970 or 2062, the calendar's ends, and odd options. Each was read as documented, or refused with a message.
+- 3 years of one-minute readings with 2,191 stuck spells took 6 seconds, and 50 units with 36,550 spells
+  took 4. Two weeks of one-second readings took 9. Nothing panicked.
