@@ -3,7 +3,8 @@ import server/scenarios { CommandResult, run_command, start_command, write_file 
 import ./local_time
 import ./logs { Celsius }
 import ./simulated {
-  Fridge, Outage, hour, june, quiet_fridge, scripted_rows, to_csv, with_frozen_inside, with_gap,
+  Fridge, Outage, hour, june, march_fridge, quiet_fridge, scripted_rows, to_csv, with_frozen_inside,
+  with_gap,
 }
 
 const header = "unit,time,inside_c,room_c,compressor,door\n"
@@ -724,6 +725,22 @@ test "a wrong repair exits with 2, and a repair excuses no bad line" with scenar
     expect run_command("log.csv --repaired Huye-1=2026-06-02")
       == refusal(1, "log.csv: line 4: door must be open or closed")
   })
+}
+
+test "a unit with a slow probe is ranked before a better unit" with scenarios {
+  // Slow's probe would pass 8 °C after 179 minutes.
+  slow = march_fridge("Slow", days: 14, time_constant: 30.0, outage_hours: 4)
+  quick = march_fridge("Quick", days: 14, time_constant: 45.0, outage_hours: 4)
+  expect_report(
+    [Fridge { ..slow, probe_minutes: 20 }.csv(), quick.csv()],
+    "",
+    """
+      Cautious holdover in a 35 °C room, until the inside passes 8 °C
+      Rank  Unit   Minutes    Holdover  Fitted up to  Outage checks
+         1  Slow       174  2 h 54 min  2026-03-14    1 stayed colder
+         2  Quick      215  3 h 35 min  2026-03-14    1 matched
+      """,
+  )
 }
 
 test "a unit's rows may be spread over several files, in any order and with repeats"

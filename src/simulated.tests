@@ -25,6 +25,7 @@ pub data Fridge {
   restart_minutes: Int = 0,
   is_door_used: Bool = true,
   reading_minutes: Int = 10,
+  probe_minutes: Int = 1,      // how far the inside sensor lags the air
   inside_step: Celsius = 0.1,  // the smallest change that the inside sensor shows
   noise: F64 = 0.04,           // each sensor's standard deviation, in °C
   seed: Int = 1,
@@ -46,6 +47,19 @@ pub fn quiet_fridge(unit: Str, days: Int, outage_hours: Int) -> Fridge {
   }
 }
 
+// The same, but logged every 10 minutes from 2026-03-01. Its power fails at 07:00 on the 11th.
+pub fn march_fridge(unit: Str, days: Int, time_constant: F64, outage_hours: Int) -> Fridge {
+  Fridge {
+    unit,
+    days,
+    time_constant,
+    warmest_hour: 15,
+    outages: [(247, outage_hours)],
+    is_door_used: false,
+    noise: 0.0,
+  }
+}
+
 pub fn hour(n: Int) -> Moment {
   (local_time.parse("2026-03-01 00:00") else panic("that's a time")) + n * 1h
 }
@@ -60,7 +74,7 @@ fn Fridge.sense(self, truth: F64, step: Celsius, edit rng: random.Rng) -> Celsiu
 // The thermostat keeps the inside between 3.5 and 5.5 °C. The door is opened three times a day.
 pub fn Fridge.rows(self) -> Rows {
   var rng = random.new(@seed), rows = Rows {}, inside = 4.5, warm_air = 0.0, state = Compressor.off
-  var wait = 0
+  var wait = 0, probe = inside
   start = hour(24 * @first_day)
   for minute in 0..@days * 1440 {
     time = start + minute * 1m
@@ -90,7 +104,7 @@ pub fn Fridge.rows(self) -> Rows {
       rows.door_marks.push(DoorMark { time, door: :closed })
       rows.readings.push(Reading {
         time,
-        inside: @sense(inside + warm_air, @inside_step, edit rng),
+        inside: @sense(probe + warm_air, @inside_step, edit rng),
         room: @sense(room, 0.1, edit rng),
         compressor: state,
       })
@@ -107,6 +121,7 @@ pub fn Fridge.rows(self) -> Rows {
     }
 
     inside += (leak * (room - inside) - cooling) / 60.0
+    probe += (inside - probe) / F64(@probe_minutes)
     warm_air *= 0.85
   }
 
