@@ -1,5 +1,5 @@
 import ./logs { Celsius, Rows }
-import ./simulated { Fridge, hour, quiet_fridge, with_frozen_inside, with_gap }
+import ./simulated { Fridge, hour, march_fridge, quiet_fridge, with_frozen_inside, with_gap }
 
 fn minutes_of(log: Log, room: HotRoom = 35) -> Int {
   assess(log, room).minutes() else panic("it should have a holdover")
@@ -80,6 +80,40 @@ test "an old outage that was worse than predicted counts against a leak that has
 
 test "an outage that was better than predicted doesn't lengthen the holdover" {
   expect minutes_of(Fridge { outage_leak_factor: 0.5 }.log()) <= true_minutes(1.0 / 40.0, 35.0)
+}
+
+test "whenever its outage came, a probe that lags up to 20 minutes isn't promised too long" {
+  set_time_limit(120s)
+  fridge = Fridge {
+    ..march_fridge("A", days: 14, time_constant: each(15.0, 30.0, 60.0), outage_hours: 4),
+    outages: [(240 + each(0..24), each(4, 8))],
+    probe_minutes: each(10, 20),
+  }
+
+  if assess(fridge.log(), 35).minutes() is some(promised) {
+    expect promised <= true_minutes(1.0 / fridge.time_constant, 35.0) + fridge.probe_minutes
+  }
+}
+
+type ProbeError = Celsius where -1 <= it <= 2
+
+test "whatever is read in an outage's first half hour, the holdover isn't longer than the truth" (
+  time_constant: TimeConstant,
+  outage_leak: Percent,
+  errors: [ProbeError; 3],
+) {
+  set_time_limit(120s)
+  fridge = Fridge {
+    ..march_fridge("A", days: 12, time_constant: F64(time_constant), outage_hours: 24),
+    outage_leak_factor: F64(outage_leak) / 100.0,
+  }
+
+  var rows = fridge.rows()
+  first = rows.readings.find_where(one => one.compressor == :outage) else panic("it has an outage")
+  for n, error in errors { rows.readings[first + n].inside += error }
+  if assess(Log("A", rows), 35).minutes() is some(promised) {
+    expect promised <= true_minutes(fridge.outage_leak_factor / fridge.time_constant, 35.0)
+  }
 }
 
 test "a seal that failed three days ago shortens the holdover, and is flagged" {
