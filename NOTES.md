@@ -55,6 +55,9 @@
 - A door opening or a gap splits an outage into stretches, which are checked separately.
 - A prediction matches if every reading is within 0.5 °C plus 15% of the predicted rise. It only
   supports the model if the inside rose by 1 °C, in a room that averaged 5 °C warmer than the inside.
+- A stretch's leak is measured twice: from its start, and from its first reading that's 30 minutes or
+  more after that. Each takes that same rise and room. The larger, or the only one, limits the model's
+  holdover. The second plays no part in the verdict.
 - A unit that warmed faster than predicted in any outage gets no holdover from the model. One that
   stayed colder, as an ice-lined unit may, still gets one.
 - In a checked stretch, a whole run of readings with exactly one inside value is frozen if it has 4

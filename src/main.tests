@@ -156,7 +156,7 @@ test "a last day only counts by itself if it leaks well above the fit" with scen
       Rank  Unit       Minutes    Holdover  Fitted up to  Outage checks
          1  Kirehe-1       159  2 h 39 min  2026-06-14    1 matched
          2  Gicumbi-1      183  3 h 03 min  2026-06-14    1 matched
-         3  Ngoma-1        184  3 h 04 min  2026-06-14    1 matched
+         3  Ngoma-1        183  3 h 03 min  2026-06-14    1 matched
       """)
   })
 }
@@ -253,7 +253,7 @@ test "a wait to restart after outages that left no rows doesn't put a good unit 
     expect run_command("log.csv") == printed("""
       Cautious holdover in a 35 °C room, until the inside passes 8 °C
       Rank  Unit         Minutes    Holdover  Fitted up to  Outage checks
-         1  Nyagatare-1       95  1 h 35 min  2026-06-07    1 matched
+         1  Nyagatare-1       94  1 h 34 min  2026-06-07    1 matched
          2  Huye-2           364  6 h 04 min  2026-06-08    1 matched
       """)
   })
@@ -327,7 +327,7 @@ test "measuring ranks units that the model refuses, and says on what basis" with
       Cautious holdover in a 35 °C room, until the inside passes 8 °C
       Rank  Unit      Minutes    Holdover  Basis                  Fitted up to  Outage checks
          1  Kirehe-1       72  1 h 12 min  warmed 2026-06-03      2026-06-07    1 warmed faster
-         2  Huye-1        177  2 h 57 min  model                  2026-06-07    1 matched
+         2  Huye-1        176  2 h 56 min  model                  2026-06-07    1 matched
          3  Ngoma-1       447  7 h 27 min  still cold 2026-06-03  2026-06-07    1 inconclusive
       """,
   )
@@ -560,8 +560,8 @@ test "an outage from before a repair no longer withholds the holdover" with scen
     """
       Cautious holdover in a 35 °C room, until the inside passes 8 °C
       Rank  Unit      Minutes    Holdover  Fitted up to  Outage checks
-         1  Kirehe-1      146  2 h 26 min  2026-06-07    1 matched
-         2  Huye-1        183  3 h 03 min  2026-06-11    1 matched
+         1  Kirehe-1      145  2 h 25 min  2026-06-07    1 matched
+         2  Huye-1        182  3 h 02 min  2026-06-11    1 matched
 
       Judged only since a repair
       Huye-1  2026-06-05 10:00
@@ -642,7 +642,7 @@ test "an outage that's under way counts from the later of two repairs" with scen
     """
       Cautious holdover in a 35 °C room, until the inside passes 8 °C
       Rank  Unit    Minutes    Holdover  Fitted up to  Outage checks
-         1  Huye-1      178  2 h 58 min  2026-06-09    1 matched
+         1  Huye-1      177  2 h 57 min  2026-06-09    1 matched
 
       Judged only since a repair
       Huye-1  2026-06-03 07:00
@@ -651,7 +651,7 @@ test "an outage that's under way counts from the later of two repairs" with scen
       Fitted to 7 days from 2026-06-03 to 2026-06-09
       Time constant 39.0 h, with a standard error of 0.1%
       The compressor cools by 1.9 °C an hour
-      Holdover assumes a time constant of 33.7 h, starting from 5.5 °C
+      Holdover assumes a time constant of 33.4 h, starting from 5.5 °C
       Outage                                Predicted rise  Actual rise  Check
       2026-06-03 07:00 to 2026-06-03 12:00          2.3 °C       2.4 °C  matched
       """,
@@ -674,7 +674,7 @@ test "no fault or insulation flag comes from before a repair" with scenarios {
     """
       Cautious holdover in a 35 °C room, until the inside passes 8 °C
       Rank  Unit      Minutes    Holdover  Fitted up to  Outage checks
-         1  Kirehe-1       92  1 h 32 min  2026-06-12    1 matched
+         1  Kirehe-1       91  1 h 31 min  2026-06-12    1 matched
 
       Judged only since a repair
       Kirehe-1  2026-06-07 12:00

@@ -13,6 +13,9 @@ const min_rise = 1.0
 // If the room is on average less than this many °C warmer than the inside, the same goes for it.
 const min_room_gap = 5.0
 
+// For this long into a stretch, a slow probe may still be showing the cooling that came before it.
+const probe_settling_time = 30m
+
 // A prediction may be off by this many °C, plus this share of the rise that it predicts.
 const tolerance = 0.5
 const tolerance_share = 0.15
@@ -35,7 +38,7 @@ pub data Check {
   predicted_rise: F64,
   verdict: Verdict,
   fitted_leak: F64,     // the leak of the model that made the prediction
-  observed_leak: F64?,  // the leak that the outage itself showed, if it warmed enough to tell
+  observed_leak: F64?,  // the worst leak that the stretch showed, if it warmed enough to tell
   frozen: FrozenRun?,   // the stretch's first
   span: Span?,
 }
@@ -189,7 +192,7 @@ fn check_stretch(stretch: [Step], fitted: Model) -> Check {
     predicted_rise: predicted - initial,
     verdict: judge(was_warmer, frozen is not none, leak is not none, was_colder),
     fitted_leak: fitted.leak,
-    observed_leak: leak,
+    observed_leak: [leak, settled_leak(stretch)].filter_map(shown => shown).max(),
     frozen,
     span: span_of(stretch),
   }
@@ -264,4 +267,11 @@ fn observed_leak(stretch: [Step]) -> F64? {
   }
 
   if rise >= min_rise and exposure >= min_room_gap * hours { rise / exposure } else { none }
+}
+
+// The leak as if the stretch began once a slow probe had settled.
+fn settled_leak(stretch: [Step]) -> F64? {
+  settled = stretch[0].start.time + probe_settling_time
+  first = try stretch.find_where(step => step.start.time >= settled)
+  observed_leak(stretch[first..])
 }

@@ -79,6 +79,23 @@ test "support takes a rise of 1 °C, in a room that's 5 °C warmer" {
   expect check_readings([4, 5], 9.49, 0.4).verdict == :inconclusive
 }
 
+test "a stretch's leak is the larger of its whole one, and that from 30 minutes on" {
+  // Each leak is a rise over the degree-hours of (room - inside).
+  (insides, expected): (List<Celsius>, F64) = each(
+    ([4, 4, 5, 6], 2.0 / 19.0),
+    ([4, 6, 6.5, 7], 3.0 / 27.0),
+    ([5, 4, 5], 1.0 / 9.75),
+    ([4, 4.1, 5], 1.0 / 19.7),
+    ([4, 5], 1.0 / 9.75),
+  )
+  expect check_readings(insides, 24, 0.1).observed_leak is some(leak)
+    and leak.is_near(expected, 1e-9)
+}
+
+test "a leak that only shows from 30 minutes on doesn't support the model" {
+  expect check_readings([5, 4, 5], 24, 0.1).verdict == :inconclusive
+}
+
 fn frozen_run(inside: Celsius, first: Duration, last: Duration) -> FrozenRun {
   FrozenRun { inside, first: hour(0) + first, last: hour(0) + last }
 }
