@@ -1,7 +1,7 @@
 // These tests run the real main on a simulated machine.
 import server/scenarios { CommandResult, run_command, start_command, write_file }
 import ./local_time
-import ./logs { Celsius }
+import ./logs { Celsius, Rows }
 import ./simulated {
   Fridge, Outage, hour, june, march_fridge, quiet_fridge, scripted_rows, to_csv, with_frozen_inside,
   with_gap,
@@ -739,6 +739,93 @@ test "a unit with a slow probe is ranked before a better unit" with scenarios {
       Rank  Unit   Minutes    Holdover  Fitted up to  Outage checks
          1  Slow       174  2 h 54 min  2026-03-14    1 stayed colder
          2  Quick      215  3 h 35 min  2026-03-14    1 matched
+      """,
+  )
+}
+
+// The hand-made log of a sound unit, whose last readings are these, with the compressor on.
+fn rows_ending_in(insides: [Celsius]) -> Rows {
+  var rows = scripted_rows([Outage { day: 2, insides: rising(4.5, 0.24, 11) }])
+  first = rows.readings.size - insides.size
+  for n, edit reading in rows.readings[first..] {
+    reading.inside = insides[n]
+    reading.compressor = :on
+  }
+
+  rows
+}
+
+// What the hand-made unit reads each half hour once nothing cools it.
+fn uncooled(count: Int) -> List<Celsius> {
+  List.filled_by(count, n => {
+    inside = 24.0 - 18.5 * (-F64(n) / 78.0).exp()
+    Celsius(logs.Hundredths.from_float(inside, :half_even) else panic("it's finite"))
+  })
+}
+
+test "a unit that's already warm has no time left, whatever else its rows say" with scenarios {
+  var trips = rows_ending_in(uncooled(72)), unpowered = rows_ending_in(uncooled(72))
+  first = trips.readings.size - 72
+  for at in first + 2..first + 72 by 3 { trips.readings[at].compressor = :off }
+  for edit reading in unpowered.readings[first..] { reading.compressor = :outage }
+
+  var opened = rows_ending_in(uncooled(24))
+  for at in first + 49..first + 72 by 3 { opened.door_marks[at].door = :open }
+
+  var blanks = to_csv("Blanks", rows_ending_in(uncooled(72))).lines().map(line => "{line}\n")
+  for at in first + 3..first + 72 by 4 { blanks[at] = blanks[at].replace(",24.10,", ",,") }
+
+  fleet = [
+    to_csv("Trips", trips),
+    blanks.join(""),
+    to_csv("Opened", opened),
+    to_csv("Unpowered", unpowered),
+    to_csv("Sound", rows_ending_in([])),
+  ]
+  expect_report(
+    fleet,
+    "--measured",
+    """
+      Cautious holdover in a 35 °C room, until the inside passes 8 °C
+      Rank  Unit       Minutes    Holdover  Basis  Fitted up to  Outage checks
+         1  Blanks           0  0 h 00 min  model  2026-06-06    1 matched
+         2  Opened           0  0 h 00 min  model  2026-06-07    1 matched
+         3  Trips            0  0 h 00 min  model  2026-06-06    1 matched
+         4  Unpowered        0  0 h 00 min  model  2026-06-06    2 matched
+         5  Sound          182  3 h 02 min  model  2026-06-07    1 matched
+
+      Sensor faults
+      Blanks  missing or impossible values in 18 rows from 2026-06-06 13:30 to 2026-06-07 23:30
+      """,
+  )
+}
+
+test "a warm end takes 2 hours above 8 °C, skips blanks, and counts a gap as an hour"
+    with scenarios {
+  gap = rows_ending_in([9.6, 9, 9, 9, 9, 9, 9.2, 8.8])
+  skipped = to_csv("Skipped", rows_ending_in([9.6, 9.2, 60, 8.8, 8.4, 70]))
+  fleet = [
+    to_csv("Two-hours", rows_ending_in([9.6, 9.2, 8.8, 8.4, 8.01])),
+    to_csv("Shorter", rows_ending_in([4.1, 8, 9.6, 9.2, 8.8, 8.4]))
+      .replace(",8.00,24.10,on", ",8.00,24.10,off"),
+    to_csv("Back-at-8", rows_ending_in([10, 9.6, 9.2, 8.8, 8.4, 8])),
+    to_csv("Gap", with_gap(gap, june(7) + 20.5h, june(7) + 23h)),
+    skipped.replace(",60.00,", ",-127,").replace(",70.00,", ",,"),
+  ]
+  expect_report(
+    fleet,
+    "",
+    """
+      Cautious holdover in a 35 °C room, until the inside passes 8 °C
+      Rank  Unit       Minutes    Holdover  Fitted up to  Outage checks
+         1  Skipped          0  0 h 00 min  2026-06-07    1 matched
+         2  Two-hours        0  0 h 00 min  2026-06-07    1 matched
+         3  Back-at-8      182  3 h 02 min  2026-06-07    1 matched
+         4  Gap            182  3 h 02 min  2026-06-07    1 matched
+         5  Shorter        182  3 h 02 min  2026-06-07    1 matched
+
+      Sensor faults
+      Skipped  missing or impossible values in 2 rows from 2026-06-07 22:00 to 2026-06-07 23:30
       """,
   )
 }
