@@ -10,6 +10,7 @@ import ./model { Day, Model }
 import ./outages { Check }
 import ./peaks { Peaks }
 import ./steps
+import ./warm_ends
 
 // A fit is out of date if the unit's log goes on for more than this many days after it.
 const max_fit_age_days = 7
@@ -93,6 +94,7 @@ spec fn Assessment.is_justified(self, log: Log, room: HotRoom) -> Bool {
       and fit.is_supported()
       and not fit.is_contradicted()
       and not fit.is_out_of_date(log)
+      and (promise.minutes == 0 or not warm_ends.ends_warm(log))
       and promise.room == room
       and holdover.is_cautious_start(promise.start, fit.peaks)
       and holdover.is_cautious(promise.leak, fit.recent, fit.fitted, fit.checks)
@@ -100,6 +102,7 @@ spec fn Assessment.is_justified(self, log: Log, room: HotRoom) -> Bool {
       and not is_still_stuck(@faults)
       and @fit is some(fit)
       and not fit.is_out_of_date(log)
+      and (figure.minutes == 0 or not warm_ends.ends_warm(log))
       and @baseline is some(baseline)
       and baseline.room == room
       and holdover.is_cautious_start(baseline.start, fit.peaks)
