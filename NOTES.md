@@ -16,13 +16,15 @@
    than that day's leak allows.
 8. A stretch of an outage with a frozen run never supports the model's holdover, and is always
    reported.
-9. No reading from the 30 minutes after a gap enters the fit or sets where a holdover starts.
+9. No reading from the 30 minutes after a gap enters the fit or sets where a holdover starts. The
+   one exception is that it counts toward a warm end.
 10. A measured holdover is never longer than the figure of a counted stretch in which the unit warmed.
 11. Repeating a stretch's last reading never lengthens its span.
 12. With `--measured`, no unit loses its holdover or gets a shorter one.
 13. No reading from before a unit's repair enters its fit or its outage checks.
 14. A repaired unit gets no holdover without an outage recorded since its repair.
 15. Naming one unit as repaired never changes another's holdover, checks, insulation flag or faults.
+16. A unit whose log ends with 2 hours above 8 °C is never promised more than 0 minutes.
 
 ## Other rules
 - A door is open from a row that says so until a later row says that it's closed. "Just after" is the
@@ -70,6 +72,11 @@
 - A day's peak is its warmest reading while the compressor rests, or has run undisturbed for 2 hours
   with no net cooling. Holdover starts from the second warmest peak since the fit's first day, or
   from the cooler of the last two such readings if that's warmer. It's 0 from 8 °C or more.
+- A log has a warm end if its inside values end in a run above 8 °C that lasts 2 hours or more, first
+  to last. Holdover then starts from the last value, unless the start above is warmer. The room, the
+  compressor, the door, gaps and outages rule out no value here. A unit with no holdover keeps its reason.
+- That run skips blank and impossible inside values, and rows before a repair. A gap between values
+  counts for an hour at most. Of several values for one time, the warmest counts.
 - The routine leak is the largest of the fit plus three standard errors, the last 3 usable days' own,
   and the last one's own if that's 15% or more above the fit. If an outage leaked more than the fit
   of its time, the routine leak is scaled up to match.

@@ -30,11 +30,15 @@ pub type Holdover {
   claim F64(@minutes) == exact_minutes(@start, @room, @leak).floor()
   claim 0 <= @minutes and F64(@minutes) <= exact_minutes(@start, @room, @leak)
 
-// The start is the second warmest day's peak, or where the unit was last seen if that's warmer.
+// The start is the warmest of the second warmest day's peak, where the unit was last seen to stay,
+// and its warm end.
 pub spec fn is_cautious_start(start: Celsius, seen: Peaks) -> Bool {
   start >= seen.latest
+    and not (seen.warm_end is some(inside) and start < inside)
     and seen.daily.count(peak => peak > start) <= 1
-    and (start == seen.latest or seen.daily.count(peak => peak >= start) >= 2)
+    and (start == seen.latest
+      or seen.warm_end == start
+      or seen.daily.count(peak => peak >= start) >= 2)
 }
 
 // The leak is at least 10% above what the fit, the last 3 days and each outage point to. It's as
@@ -60,6 +64,7 @@ pub fn estimate(
   require recent.size >= model.min_days
 
   claim result.room == room
+  claim result.start < 8 or result.minutes == 0
   claim is_cautious_start(result.start, seen)
   claim is_cautious(result.leak, recent, fitted, checks)
 
@@ -80,7 +85,8 @@ pub fn cautious_start(seen: Peaks) -> Celsius {
   claim is_cautious_start(result, seen)
 
   sorted = seen.daily.sorted()
-  start = max(sorted[sorted.size - 2], seen.latest)
+  var start = max(sorted[sorted.size - 2], seen.latest)
+  if seen.warm_end is some(inside) { start = max(start, inside) }
 
   // None of the peaks before the last two is warmer, and sorting changes no count.
   spec cooler = sorted[..sorted.size - 2]
@@ -133,7 +139,7 @@ pub fn whole_minutes(minutes: F64) -> Int {
   // Even an outage as long as the calendar couldn't show a leak that's small enough to reach this.
   require 0.0 <= minutes <= 1e15
 
-  claim F64(result) == minutes.floor()
+  claim F64(result) == minutes.floor() and F64(result) <= minutes
 
   minutes.floor().to_int() else panic("it's in range")
 }

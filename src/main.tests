@@ -830,6 +830,26 @@ test "a warm end takes 2 hours above 8 °C, skips blanks, and counts a gap as an
   )
 }
 
+test "the details start a warm unit from its last value" with scenarios {
+  expect_report(
+    [to_csv("Warm", rows_ending_in([9.6, 9.2, 8.8, 8.4, 8.6]))],
+    "--details",
+    """
+      Cautious holdover in a 35 °C room, until the inside passes 8 °C
+      Rank  Unit  Minutes    Holdover  Fitted up to  Outage checks
+         1  Warm        0  0 h 00 min  2026-06-07    1 matched
+
+      Warm
+      Fitted to 7 days from 2026-06-01 to 2026-06-07
+      Time constant 39.0 h, with a standard error of 0.1%
+      The compressor cools by 1.8 °C an hour
+      Holdover assumes a time constant of 34.4 h, starting from 8.6 °C
+      Outage                                Predicted rise  Actual rise  Check
+      2026-06-02 06:00 to 2026-06-02 11:00          2.3 °C       2.4 °C  matched
+      """,
+  )
+}
+
 test "a unit's rows may be spread over several files, in any order and with repeats"
     with scenarios {
   text = Fridge {}.csv()

@@ -1,4 +1,5 @@
 // How warm a unit gets while it has power and its door is shut, which is where an outage may begin.
+// A unit whose log ends warm may begin from there too.
 import time
 import ./local_time
 import ./logs { Celsius }
@@ -8,12 +9,15 @@ import ./steps { Routine, Step }
 const stall_time = 2h
 
 pub data Peaks {
-  daily: List<Celsius>,  // the warmest of each day
-  latest: Celsius,       // where the unit was last seen to stay
+  daily: List<Celsius>,       // the warmest of each day
+  latest: Celsius,            // where the unit was last seen to stay
+  warm_end: Celsius? = none,  // its last inside value, if its log ends warm
 }
 
 // Looks at every day from `first` on, including those with too little rest to be fitted.
-pub fn since(first: time.Date, routine: Routine) -> Peaks {
+pub fn since(first: time.Date, routine: Routine, warm_end: Celsius?) -> Peaks {
+  claim result.warm_end == warm_end
+
   begin = routine.steps.partition_point(step => date_of(step) < first)
   held = without_cooling(routine.steps[begin..])
   last = held.last() else panic("the compressor rested on the first day")
@@ -23,7 +27,7 @@ pub fn since(first: time.Date, routine: Routine) -> Peaks {
   }
 
   // It takes two readings, so that one glitch can't set it.
-  Peaks { daily, latest: min(last.start.inside, last.end.inside) }
+  Peaks { daily, latest: min(last.start.inside, last.end.inside), warm_end }
 }
 
 fn date_of(step: Step) -> time.Date { local_time.date(step.start.time) }

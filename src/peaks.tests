@@ -18,7 +18,7 @@ fn peaks_after_rest(compressor: Compressor, insides: [Celsius]) -> Peaks {
   })
 
   routine = steps.screen(Log("A", Rows { readings: rest + later }), []).routine
-  since(local_time.date(hour(0)), routine)
+  since(local_time.date(hour(0)), routine, warm_end: none)
 }
 
 test "a running compressor's readings count once it has gained nothing in two hours" {

@@ -134,7 +134,7 @@ pub fn assess(log: Log, room: HotRoom) -> Assessment {
     identical(fit.recent, usable.last_items(14))
       and identical(fit.fitted, model.fit(fit.recent))
       and identical(fit.checks, outages.check_all(passed.outage_steps, usable, fit.fitted))
-      and fit.peaks == peaks.since(fit.recent[0].date, passed.routine)
+      and fit.peaks == peaks.since(fit.recent[0].date, passed.routine, warm_ends.find(log))
   }
 
   found = faults.to_report(log)
@@ -145,7 +145,8 @@ pub fn assess(log: Log, room: HotRoom) -> Assessment {
   outcome: Outcome = {
     fitted = model.fit(recent)
     checks = outages.check_all(screened.outage_steps, days, fitted)
-    checked = Fit { fitted, recent, checks, peaks: peaks.since(recent[0].date, screened.routine) }
+    seen = peaks.since(recent[0].date, screened.routine, warm_ends.find(log))
+    checked = Fit { fitted, recent, checks, peaks: seen }
     fit = checked
     match refusal_of_log(log, found) else refusal_of_fit(log, checked) {
       some(reason) => :refused(reason)

@@ -199,6 +199,33 @@ test "a unit whose weak compressor lets it pass 8 °C every day has no time left
   expect minutes_of(log) == 0
 }
 
+// The log's last 3 hours read this, with the door open.
+fn ending_open_at(inside: Celsius, take rows: Rows) -> Log {
+  for edit mark in rows.door_marks {
+    if mark.time >= hour(477) { mark.door = :open }
+  }
+
+  with_inside(rows, inside, hour(477), hour(480))
+}
+
+test "a warm end sets the start, unless that was already warmer" {
+  (fridge, least, most): (Fridge, Celsius, Celsius) = each(
+    (Fridge {}, 9, 9),
+    (Fridge { time_constant: 20.0, cooling_fails_at_hour: 18 * 24 }, 20, 24),
+  )
+  baseline =
+    assess_measured(ending_open_at(9, fridge.rows()), 35).baseline else panic("it's fitted")
+  expect least <= baseline.start <= most
+}
+
+test "a unit that ends warm keeps its reason for having no holdover, and is measured at 0" {
+  fast = ending_open_at(9, Fridge { outage_leak_factor: 2.0 }.rows())
+  expect assess(fast, 35).outcome == :refused(:warmed_faster)
+  expect assess_measured(fast, 35).outcome is :measured(figure) and figure.minutes == 0
+  untried = ending_open_at(9, Fridge { outages: [] }.rows())
+  expect assess_as_asked(untried, 35, each(false, true)).outcome == :refused(:no_outage)
+}
+
 type Strength = Int where 100 <= it <= 160
 type HoursAgo = Int where 0 <= it <= 48
 
