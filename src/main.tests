@@ -850,6 +850,52 @@ test "the details start a warm unit from its last value" with scenarios {
   )
 }
 
+test "a seal that failed the night after the outage isn't measured as sound" with scenarios {
+  // It would last 106 minutes.
+  failed = Fridge {
+    ..march_fridge("Failed", days: 16, time_constant: 60.0, outage_hours: 12),
+    outages: [(32, 12)],
+    seal_fails_at_hour: 48,
+    seal_leak_factor: 3.0,
+    inside_step: 0.01,
+  }
+
+  expect_report(
+    [failed.csv()],
+    "--measured",
+    """
+      Cautious holdover in a 35 °C room, until the inside passes 8 °C
+      Rank  Unit    Minutes    Holdover  Basis  Fitted up to  Outage checks
+         1  Failed       96  1 h 36 min  model  2026-03-16    1 stayed colder
+      """,
+  )
+}
+
+test "an outage with no usable day up to it is scaled from the first one after" with scenarios {
+  outages = [Outage { day: 2, insides: rising(4.5, 0.1, 40) }]
+  rows = scripted_rows(outages, days: 12, leak_doubles_at: june(5) - 30m)
+  expect_report(
+    [to_csv("Refitted", rows)],
+    "--measured --details --repaired 'Refitted=2026-06-02 06:00'",
+    """
+      Cautious holdover in a 35 °C room, until the inside passes 8 °C
+      Rank  Unit      Minutes    Holdover  Basis              Fitted up to  Outage checks
+         1  Refitted      143  2 h 23 min  warmed 2026-06-02  2026-06-12    1 stayed colder
+
+      Judged only since a repair
+      Refitted  2026-06-02 06:00
+
+      Refitted
+      Fitted to 10 days from 2026-06-03 to 2026-06-12
+      Time constant 22.0 h, with a standard error of 8.1%
+      The compressor cools by 2.3 °C an hour
+      Holdover is measured, starting from 5.5 °C
+      Outage                                Predicted rise  Actual rise  Check          Measured
+      2026-06-02 06:00 to 2026-06-03 01:30         11.5 °C       3.9 °C  stayed colder  warmed, 143 min
+      """,
+  )
+}
+
 test "a unit's rows may be spread over several files, in any order and with repeats"
     with scenarios {
   text = Fridge {}.csv()
