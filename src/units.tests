@@ -477,6 +477,33 @@ test "however its outages differ from the model, measuring stays between the mod
   }
 }
 
+test "however soon after the outage's day a seal fails, measuring doesn't exceed the truth" (
+  time_constant: TimeConstant,
+  jump: Jump,
+  leaky_days: DaysAgo,
+) {
+  set_time_limit(120s)
+  outage_day = each(1, 9)
+  (sound_days, unlogged_days) = each((0, 0), (0, 10), (3, 0))
+  failure_day = outage_day + 1 + sound_days
+  fridge = Fridge {
+    days: failure_day + unlogged_days + leaky_days,
+    time_constant: F64(time_constant),
+    cooling: 8.0,
+    outages: [(24 * outage_day + 8, 12)],
+    seal_fails_at_hour: 24 * failure_day,
+    seal_leak_factor: F64(jump) / 100.0,
+    is_door_used: false,
+    reading_minutes: 5,
+    noise: 0.0,
+  }
+
+  rows = with_gap(fridge.rows(), hour(24 * failure_day), hour(24 * (failure_day + unlogged_days)))
+  if assess_measured(Log("A", rows), 35).outcome is :measured(figure) {
+    expect figure.minutes <= true_minutes(fridge.seal_leak_factor / fridge.time_constant, 35.0)
+  }
+}
+
 test "a unit that the model suits badly is measured at over half the truth" {
   factor = each(0.3, 2.0)
   fridge = Fridge { outage_leak_factor: factor, outages: [(240, 30)], is_door_used: false }
