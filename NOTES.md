@@ -25,6 +25,7 @@
 14. A repaired unit gets no holdover without an outage recorded since its repair.
 15. Naming one unit as repaired never changes another's holdover, checks, insulation flag or faults.
 16. A unit whose log ends with 2 hours above 8 °C is never promised more than 0 minutes.
+17. No stretch's measured figure is longer than the leak of the days up to it allows.
 
 ## Other rules
 - A door is open from a row that says so until a later row says that it's closed. "Just after" is the
@@ -99,9 +100,12 @@ With `--measured`:
   if the stretch warmed.
 - A span may begin in the 30 minutes after a gap, like any check. That never moves the unit's start.
 - A stretch's figure is its span's degree-minutes of (room − inside), over (hot day − start), times
-  0.7. It's scaled by (8 − start) / (8 − the span's first reading), and by (the check's leak) / (the
+  0.7. It's scaled by (8 − start) / (8 − the span's first reading), and by (the leak then) / (the
   routine leak), each only if that's under 1. It's rounded down, is never below 0, and is 0 from a
   start of 8 °C or more.
+- The leak then is the smaller of the check's and that of the last 7 usable days, taken together, up to
+  and including the stretch's first date. If there are fewer, it takes those, and if none, the unit's
+  first usable day. If their leak is 0 or less, the figure is 0.
 - The measured holdover is the shortest warmed figure, or else the longest still cold one. Of equal
   whole minutes, the latest stretch wins. Its date is the stretch's first, even if the span begins
   later.

@@ -395,7 +395,7 @@ test "still cold takes 4 hours, and the longest such stretch decides" with scena
       Cautious holdover in a 35 °C room, until the inside passes 8 °C
       Rank  Unit       Minutes    Holdover  Basis                  Fitted up to  Outage checks
          1  Musanze-2       89  1 h 29 min  still cold 2026-06-03  2026-06-07    1 inconclusive
-         2  Musanze-3      447  7 h 27 min  still cold 2026-06-02  2026-06-07    2 inconclusive
+         2  Musanze-3      446  7 h 26 min  still cold 2026-06-02  2026-06-07    2 inconclusive
 
       No holdover promised (these may warm up sooner than any ranked unit)
       Musanze-1  no outage showed enough undisturbed warming to check the model
@@ -526,7 +526,7 @@ test "a stretch that warmed overrules a longer one that stayed cold, but only if
       The compressor cools by 1.9 °C an hour
       Holdover is measured, starting from 5.5 °C
       Outage                                Predicted rise  Actual rise  Check          Measured
-      2026-06-02 06:00 to 2026-06-03 02:00          7.6 °C       0.0 °C  inconclusive   still cold, 447 min
+      2026-06-02 06:00 to 2026-06-03 02:00          7.6 °C       0.0 °C  inconclusive   still cold, 446 min
       2026-06-04 06:00 to 2026-06-04 08:30          1.0 °C       1.2 °C  matched
       2026-06-06 06:00 to 2026-06-06 19:00          5.4 °C       3.5 °C  stayed colder  warmed, 274 min
 

@@ -41,7 +41,7 @@ pub fn figure(checked: Check, baseline: Baseline) -> Figure? {
   if not is_warmed and span.length() < min_still_cold { return none }
   Figure {
     kind: if is_warmed { :warmed } else { :still_cold },
-    minutes: scaled_minutes(span, checked.fitted_leak, baseline),
+    minutes: scaled_minutes(span, min(checked.fitted_leak, checked.prior_leak), baseline),
     stretch_began: checked.first,
   }
 }
@@ -57,9 +57,9 @@ spec fn has_lasted(checked: Check) -> Bool {
   checked.span is some(span) and span.first.inside <= 7 and span.last.time - span.first.time >= 4h
 }
 
-// `leak_then` is the leak of the model that checked the stretch.
+// `leak_then` is the unit's leak at the time of the stretch. A few noisy days can put it below 0.
 fn scaled_minutes(span: Span, leak_then: F64, baseline: Baseline) -> Int {
-  if baseline.start >= warmest_safe or span.exposure <= 0.0 { return 0 }
+  if baseline.start >= warmest_safe or span.exposure <= 0.0 or leak_then <= 0.0 { return 0 }
 
   // Dividing only once keeps a figure that's exactly a whole minute from rounding to the one below.
   way_left = F64((warmest_safe - baseline.start).units)

@@ -25,6 +25,7 @@ fn stretch_of(
     predicted_rise: 0.0,
     verdict,
     fitted_leak: 0.025,
+    prior_leak: 0.025,
     observed_leak: none,
     frozen: none,
     span: spans.find(readings),
@@ -63,6 +64,11 @@ test "a figure is 0 from a start of 8 °C, in a cold room, or for a span of one 
   expect figure(stretch_of([5, 6, 9]), too_warm)?.minutes == 0
   expect figure(stretch_of([5, 6, 9], room: -10), usual)?.minutes == 0
   expect figure(stretch_of([5, 5, 5, 9]), usual)?.minutes == 0
+}
+
+test "a figure is 0 if the days up to its stretch showed no leak" {
+  expect figure(Check { ..stretch_of([5, 6, 9]), prior_leak: each(0.0, -0.01) }, usual)?.minutes
+    == 0
 }
 
 test "a figure that's exactly a whole minute isn't rounded to the one below" {
@@ -109,7 +115,9 @@ test "a figure agrees with the ticket's arithmetic" (
 
   // Halving a float is exact, so the answers have to be equal.
   leaks = each((2, 4), (4, 4), (5, 4))
-  checked = Check { ..stretch_of(insides + [9], room: room), fitted_leak: F64(leaks.0) }
+  smaller = F64(leaks.0)
+  (fitted_leak, prior_leak) = each((smaller, smaller), (smaller, 6.0), (6.0, smaller))
+  checked = Check { ..stretch_of(insides + [9], room: room), fitted_leak, prior_leak }
   baseline = Baseline { start, routine_leak: F64(leaks.1), room: hot_day }
   expect figure(checked, baseline)?.minutes
     == plain_minutes(insides.map(one => one.units), room.units, start.units, hot_day.units, leaks)

@@ -16,6 +16,9 @@ const min_room_gap = 5.0
 // For this long into a stretch, a slow probe may still be showing the cooling that came before it.
 const probe_settling_time = 30m
 
+// The leak that a unit had going into a stretch is taken from this many usable days.
+const prior_days = 7
+
 // A prediction may be off by this many °C, plus this share of the rise that it predicts.
 const tolerance = 0.5
 const tolerance_share = 0.15
@@ -38,6 +41,7 @@ pub data Check {
   predicted_rise: F64,
   verdict: Verdict,
   fitted_leak: F64,     // the leak of the model that made the prediction
+  prior_leak: F64,      // the leak of the days up to the stretch's first date
   observed_leak: F64?,  // the worst leak that the stretch showed, if it warmed enough to tell
   frozen: FrozenRun?,   // the stretch's first
   span: Span?,
@@ -116,6 +120,8 @@ spec fn Check.has_its_span(self, outage_steps: [Step]) -> Bool {
 }
 
 pub fn check_all(outage_steps: [Step], days: [Day], latest: Model) -> List<Check> {
+  require not days.is_empty()
+
   claim result.is_empty() == outage_steps.is_empty()
 
   // No stretch goes unchecked: wherever one begins or ends, so does a check.
@@ -142,7 +148,8 @@ pub fn check_all(outage_steps: [Step], days: [Day], latest: Model) -> List<Check
     // A door opening or a gap breaks an outage into stretches.
     if outage_steps.get(at + 1) is some(next) and next.start.time == step.end.time { continue }
     stretch = outage_steps[start..=at]
-    checked = check_stretch(stretch, model_at(stretch[0].start.time, days, latest))
+    began = stretch[0].start.time
+    checked = check_stretch(stretch, model_at(began, days, latest), leak_up_to(began, days))
 
     // The claims on each check's frozen run and span both rest on this.
     prove is_stretch(outage_steps, start, at + 1)
@@ -165,8 +172,14 @@ fn days_around(days: [Day], moment: Moment) -> [Day] {
   days.first_items(end).last_items(model.window_days)
 }
 
+// Takes in the moment's own date. If no usable day is that early, the first one stands in.
+fn leak_up_to(moment: Moment, days: [Day]) -> F64 {
+  count = days.partition_point(day => day.date <= local_time.date(moment))
+  model.mean_leak(days.first_items(max(count, 1)).last_items(prior_days))
+}
+
 // The prediction is given the first inside reading and the room's readings, and nothing else.
-fn check_stretch(stretch: [Step], fitted: Model) -> Check {
+fn check_stretch(stretch: [Step], fitted: Model, prior_leak: F64) -> Check {
   claim result.first == stretch[0].start.time and result.last == stretch[stretch.size - 1].end.time
   claim is_first_frozen_run(result.frozen, stretch, fitted)
   claim identical(result.span, span_of(stretch))
@@ -192,6 +205,7 @@ fn check_stretch(stretch: [Step], fitted: Model) -> Check {
     predicted_rise: predicted - initial,
     verdict: judge(was_warmer, frozen is not none, leak is not none, was_colder),
     fitted_leak: fitted.leak,
+    prior_leak,
     observed_leak: [leak, settled_leak(stretch)].filter_map(shown => shown).max(),
     frozen,
     span: span_of(stretch),

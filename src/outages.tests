@@ -1,5 +1,5 @@
 import ./logs { Celsius, DoorMark, Log, Reading, Rows }
-import ./simulated { Fridge, hour }
+import ./simulated { Fridge, daily_rests, hour }
 
 fn check_log(log: Log) -> List<Check> {
   screened = steps.screen(log, [])
@@ -45,8 +45,24 @@ test "each outage is judged by the insulation of its own time" {
   expect verdicts(fridge) == [:matched, :matched, :matched]
 }
 
-// An outage with these inside readings, half an hour apart. There are no routine days to fit, so
-// it's predicted by a model with the given leak.
+fn days_rising(rises: [Celsius]) -> List<Day> {
+  model.usable_days(steps.screen(daily_rests(rises), []).routine)
+}
+
+test "the leak up to a stretch is that of 7 days at most, up to its own date, or else the first's" {
+  (began, mean_rise) = each(
+    (hour(-1), 1.0),
+    (hour(24) - 1s, 1.0),
+    (hour(24), 1.5),
+    (hour(6 * 24), 4.0),
+    (hour(7 * 24), 5.0),
+    (hour(100 * 24), 6.0),
+  )
+  expect leak_up_to(began, days_rising([1, 2, 3, 4, 5, 6, 7, 8, 9])).is_near(mean_rise / 20.0, 1e-9)
+}
+
+// An outage with these inside readings, half an hour apart. There are too few routine days to fit,
+// so it's predicted by a model with the given leak.
 fn check_readings(insides: [Celsius], room: Celsius, leak: F64) -> Check {
   readings = List.filled_by(insides.size, n => Reading {
     time: hour(0) + n * 30m,
@@ -56,7 +72,7 @@ fn check_readings(insides: [Celsius], room: Celsius, leak: F64) -> Check {
   })
 
   outage_steps = steps.screen(Log("A", Rows { readings }), []).outage_steps
-  [only] = check_all(outage_steps, [], Model { leak, leak_error: 0.0, cooling: none })
+  [only] = check_all(outage_steps, days_rising([1]), Model { leak, leak_error: 0.0, cooling: none })
     else panic("there's one stretch")
   only
 }

@@ -499,7 +499,9 @@ test "however soon after the outage's day a seal fails, measuring doesn't exceed
   }
 
   rows = with_gap(fridge.rows(), hour(24 * failure_day), hour(24 * (failure_day + unlogged_days)))
-  if assess_measured(Log("A", rows), 35).outcome is :measured(figure) {
+  one = assess_measured(Log("A", rows), 35)
+  (some(fit), some(baseline)) = (one.fit, one.baseline) else return
+  if measured.deciding_figure(fit.checks, baseline) is some(figure) {
     expect figure.minutes <= true_minutes(fridge.seal_leak_factor / fridge.time_constant, 35.0)
   }
 }
