@@ -896,6 +896,27 @@ test "an outage with no usable day up to it is scaled from the first one after" 
   )
 }
 
+test "an hour more of log doesn't undo a leak that was counted for a day" with scenarios {
+  // It would last 334 minutes.
+  failed = Fridge {
+    ..march_fridge("Failed", days: 21, time_constant: 126.0, outage_hours: 12),
+    seal_fails_at_hour: 19 * 24,
+  }
+
+  expect_report(
+    [to_csv(failed.unit, with_gap(failed.rows(), hour(20 * 24) + 80m, hour(21 * 24)))],
+    "",
+    """
+      Cautious holdover in a 35 °C room, until the inside passes 8 °C
+      Rank  Unit    Minutes    Holdover  Fitted up to  Outage checks
+         1  Failed      301  5 h 01 min  2026-03-21    1 matched
+
+      Insulation seems to be worsening
+      Failed  leaks 52% more heat than from 2026-03-01 to 2026-03-10
+      """,
+  )
+}
+
 test "a unit's rows may be spread over several files, in any order and with repeats"
     with scenarios {
   text = Fridge {}.csv()
