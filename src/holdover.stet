@@ -42,12 +42,13 @@ pub spec fn is_cautious_start(start: Celsius, seen: Peaks) -> Bool {
 }
 
 // The leak is at least 10% above what the fit, the last 3 days and each outage point to. It's as
-// far above the last day's own, if that's 15% or more above the fit.
+// far above each of the last two days' own, if that's 15% or more above the fit.
 pub spec fn is_cautious(leak: F64, recent: [Day], fitted: Model, checks: [Check]) -> Bool {
-  last_day = model.mean_leak(recent.last_items(1))
   not (leak < (fitted.leak + 3.0 * fitted.leak_error) * 1.1)
     and not (leak < model.mean_leak(recent.last_items(3)) * 1.1)
-    and not (last_day >= 1.15 * fitted.leak and leak < last_day * 1.1)
+    and (every day in recent.last_items(2) {
+      not (day.leak() >= 1.15 * fitted.leak and leak < day.leak() * 1.1)
+    })
     and every one in checks {
       if one.observed_leak is some(observed) { not (leak < observed * 1.1) }
     }

@@ -35,6 +35,8 @@ fn Flow.of(some_steps: [Step]) -> Flow {
 // One day of routine running.
 pub type Day { pub readonly date: time.Date, resting: Flow, running: Flow }
 
+pub fn Day.leak(self) -> F64 { @resting.rise / @resting.exposure }
+
 // Returns, in order, the days on which the compressor rested for long enough to show the leak.
 pub fn usable_days(routine: Routine) -> List<Day> {
   var days = List<Day>()

@@ -164,6 +164,23 @@ test "however far the leak jumped yesterday, the holdover isn't longer than the 
   expect promised <= true_minutes(fridge.seal_leak_factor / fridge.time_constant, F64(room))
 }
 
+test "whenever the log ends, a leak that doubled for all of the day before is allowed for" (
+  seed: u16,
+) {
+  set_time_limit(120s)
+  fridge = Fridge {
+    days: 15,
+    time_constant: each(40.0, 120.0),
+    seal_fails_at_hour: 13 * 24,
+    outages: [(24, 30)],
+    seed,
+  }
+
+  end = hour(14 * 24) + each(80m, 90m, 2h, 6h)
+  promised = minutes_of(Log("A", with_gap(fridge.rows(), end, hour(15 * 24))))
+  expect promised <= true_minutes(2.0 / fridge.time_constant, 35.0)
+}
+
 test "an old outage that was worse than predicted counts against yesterday's leak too" {
   fridge = Fridge { seal_fails_at_hour: 19 * 24, outage_leak_factor: 1.25 }
   expect minutes_of(fridge.log()) <= true_minutes(2.0 * 1.25 / 40.0, 35.0)
