@@ -12,8 +12,8 @@
 4. Holdover errs on the short side, and is rounded down to whole minutes.
 5. A stuck sensor is reported as a fault, and never passes for a fridge that stays cold.
 6. Every unit in the logs is in the report, and the one that would warm up first is ranked first.
-7. If a unit's last usable day leaks 15% or more above its fit, the model's holdover is no longer
-   than that day's leak allows.
+7. If either of a unit's last two usable days leaks 15% or more above its fit, the model's holdover
+   is no longer than that day's leak allows.
 8. A stretch of an outage with a frozen run never supports the model's holdover, and is always
    reported.
 9. No reading from the 30 minutes after a gap enters the fit or sets where a holdover starts. The
@@ -79,8 +79,8 @@
 - That run skips blank and impossible inside values, and rows before a repair. A gap between values
   counts for an hour at most. Of several values for one time, the warmest counts.
 - The routine leak is the largest of the fit plus three standard errors, the last 3 usable days' own,
-  and the last one's own if that's 15% or more above the fit. If an outage leaked more than the fit
-  of its time, the routine leak is scaled up to match.
+  and each of the last two's own if that's 15% or more above the fit. If an outage leaked more than
+  the fit of its time, the routine leak is scaled up to match.
 - An old outage still limits the holdover, or withholds the model's, unless it was before a repair
   that `--repaired` gives.
 - Insulation is flagged if the last 14 usable days leak 15% more than an earlier period, or the last

@@ -10,7 +10,10 @@ pub type HotRoom = logs.Hundredths where 9 <= it <= 70
 // This allows for what the model leaves out, such as a wall that leaks more on a hotter day.
 const leak_margin = 1.1
 
-// One day is noisy, so the last one only counts by itself if it leaks this many times the fit.
+// The log may end early on its last day, so the day before is looked at by itself too.
+const last_days = 2
+
+// One day is noisy, so each of those only counts by itself if it leaks this many times the fit.
 const min_last_day_growth = 1.15
 
 // How long the model takes to warm from `start` to 8 °C, with nothing rounded to a minute.
@@ -100,12 +103,21 @@ pub fn cautious_start(seen: Peaks) -> Celsius {
 pub fn routine_leak(recent: [Day], fitted: Model) -> F64 {
   require not recent.is_empty()
 
-  leak = max(
+  claim result.is_nan() or result >= fitted.leak + 3.0 * fitted.leak_error
+  claim result.is_nan() or result >= model.mean_leak(recent.last_items(3))
+  claim every day in recent.last_items(2) {
+    if day.leak() >= 1.15 * fitted.leak { result.is_nan() or result >= day.leak() }
+  }
+
+  var leak = max(
     fitted.leak + model.standard_errors * fitted.leak_error,
     model.mean_leak(recent.last_items(model.latest_days)),
   )
-  last_day = model.mean_leak(recent.last_items(1))
-  if last_day >= min_last_day_growth * fitted.leak { max(leak, last_day) } else { leak }
+  for day in recent.last_items(last_days) {
+    if day.leak() >= min_last_day_growth * fitted.leak { leak = max(leak, day.leak()) }
+  }
+
+  leak
 }
 
 // The worst leak that the routine days or any outage point to, plus a margin.

@@ -28,3 +28,15 @@ test "the last day counts by itself from 15% above the fit, and changes nothing 
   days = model.usable_days(steps.screen(daily_rests(rises + [last]), []).routine)
   expect cautious_leak(days, model.fit(days), []).is_near(1.1 * routine_rise / 20.0, 1e-9)
 }
+
+test "the day before the last counts in the same way, but no earlier one does" {
+  (last_three, routine_rise): (List<Celsius>, F64) = each(
+    ([1, 1.17, 1], 1.17),
+    ([1, 1.16, 1], 3.16 / 3.0),
+    ([1.17, 1, 1], 3.17 / 3.0),
+    ([1, 2, 1.5], 2.0),
+  )
+  rises: List<Celsius> = List.filled(11, 1)
+  days = model.usable_days(steps.screen(daily_rests(rises + last_three), []).routine)
+  expect cautious_leak(days, model.fit(days), []).is_near(1.1 * routine_rise / 20.0, 1e-9)
+}

@@ -191,7 +191,7 @@ test "a seal that failed partway through the last day is only partly allowed for
   promised =
     [6, 12, 24, 48, 72].map(hours => minutes_of(Fridge { seal_fails_at_hour: 480 - hours }.log()))
   expect true_minutes(2.0 / 40.0, 35.0) == 106
-  expect promised == [150, 135, 90, 91, 94]
+  expect promised == [150, 135, 90, 89, 94]
 }
 
 test "a unit that already runs too warm has a holdover of zero" {
