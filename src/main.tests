@@ -917,6 +917,25 @@ test "an hour more of log doesn't undo a leak that was counted for a day" with s
   )
 }
 
+test "exactly an hour of rest, read every 10 minutes, makes the fifth day usable" with scenarios {
+  var rows = scripted_rows([Outage { day: 2, insides: rising(4.5, 0.24, 11) }], days: 4)
+  rows.readings[4 * 48 - 1].compressor = :on
+  for n, inside in rising(4, 0.08, 7) {
+    room: Celsius = if n % 2 == 0 { 23.9 } else { 24.1 }
+    rows.readings.push(logs.Reading { time: june(5) + n * 10m, inside, room, compressor: :off })
+  }
+
+  expect_report(
+    [to_csv("Hour", rows)],
+    "",
+    """
+      Cautious holdover in a 35 °C room, until the inside passes 8 °C
+      Rank  Unit  Minutes    Holdover  Fitted up to  Outage checks
+         1  Hour      182  3 h 02 min  2026-06-05    1 matched
+      """,
+  )
+}
+
 test "a unit's rows may be spread over several files, in any order and with repeats"
     with scenarios {
   text = Fridge {}.csv()
