@@ -1,4 +1,4 @@
-import ./logs { Celsius, Log }
+import ./logs { Celsius, Log, Reading, Rows }
 import ./simulated { Fridge, daily_rests, hour }
 
 fn fit_log(log: Log) -> Model { fit(usable_days(steps.screen(log, []).routine)) }
@@ -46,6 +46,30 @@ test "a usable day takes an hour of rest, in a room that's warmer than the insid
   (length, gap, count): (Duration, Celsius, Int) =
     each((1h, 0.01, 1), (59m, 20, 0), (1h, 0, 0), (1h, -1, 0))
   expect usable_days(steps.screen(daily_rests([1], length, gap), []).routine).size == count
+}
+
+// Whether a rest at 4 °C makes its day usable, with these room readings at these times.
+fn is_usable(rooms: [(Duration, Celsius)]) -> Bool {
+  readings =
+    rooms.map(((at, room)) => Reading { time: hour(0) + at, inside: 4, room, compressor: :off })
+  not usable_days(steps.screen(Log("A", Rows { readings }), []).routine).is_empty()
+}
+
+type Second = Int where 0 < it < 3600
+
+test "however its readings divide it, an hour of rest is enough, and any less isn't" (
+  seconds: List<Second>,
+) {
+  length = each(1h, 1h - 1us)
+  times = [0s, 30m, length] + seconds.map(second => second * 1s)
+  expect is_usable(times.map(at => (at, Celsius(24)))) == (length == 1h)
+}
+
+type Swing = Celsius where 0 <= it <= 20
+
+test "a room that averages just the inside's temperature isn't warmer" (swing: Swing) {
+  expect not is_usable([(0m, 4 + swing), (30m, 4), (1h, 4 - swing)])
+  expect is_usable([(0m, 4.01 + swing), (30m, 4), (1h, 4 - swing)])
 }
 
 test "the leak and its standard error are the mean's, worked out by hand" {

@@ -61,11 +61,11 @@ test "the leak up to a stretch is that of 7 days at most, up to its own date, or
   expect leak_up_to(began, days_rising([1, 2, 3, 4, 5, 6, 7, 8, 9])).is_near(mean_rise / 20.0, 1e-9)
 }
 
-// An outage with these inside readings, half an hour apart. There are too few routine days to fit,
-// so it's predicted by a model with the given leak.
-fn check_readings(insides: [Celsius], room: Celsius, leak: F64) -> Check {
+// An outage with these inside readings, by default half an hour apart. There are too few routine
+// days to fit, so it's predicted by a model with the given leak.
+fn check_readings(insides: [Celsius], room: Celsius, leak: F64, interval: Duration = 30m) -> Check {
   readings = List.filled_by(insides.size, n => Reading {
-    time: hour(0) + n * 30m,
+    time: hour(0) + n * interval,
     inside: insides[n],
     room,
     compressor: :outage,
@@ -93,6 +93,17 @@ test "support takes a rise of 1 °C, in a room that's 5 °C warmer" {
   expect check_readings([4, 5], 9.5, 0.4).verdict == :matched
   expect check_readings([4, 4.99], 24, 0.1).verdict == :inconclusive
   expect check_readings([4, 5], 9.49, 0.4).verdict == :inconclusive
+}
+
+type Minutes = Int where 1 <= it <= 30
+
+test "however often it's read, a room that averages just 5 °C warmer shows a leak" (
+  minutes: Minutes,
+) {
+  count = each(1, 2, 4, 5, 10, 20)
+  insides = List.filled_by(count + 1, n => Celsius(logs.Hundredths.units(400 + 100 * n / count)))
+  expect check_readings(insides, 9.5, 0.4, minutes * 1m).observed_leak is not none
+  expect check_readings(insides, 9.49, 0.4, minutes * 1m).observed_leak is none
 }
 
 test "a stretch's leak is the larger of its whole one, and that from 30 minutes on" {
