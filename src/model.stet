@@ -12,7 +12,7 @@ import ./steps { Routine, Step }
 // A model is fitted to this many days at most, so that it follows a unit that changes.
 pub const window_days = 14
 pub const min_days = 5
-const min_resting_hours = 1.0
+const min_rest = 1h
 
 // A seal can fail overnight, which a whole fit is slow to notice. So the last few days are also
 // looked at by themselves.
@@ -41,11 +41,12 @@ pub fn Day.leak(self) -> F64 { @resting.rise / @resting.exposure }
 pub fn usable_days(routine: Routine) -> List<Day> {
   var days = List<Day>()
   for day_steps in routine.steps.chunks_by(step => local_time.date(step.start.time)) {
-    resting = Flow.of(day_steps.filter(step => step.compressor() == :off))
-    if resting.hours < min_resting_hours or resting.exposure <= 0.0 { continue }
+    resting = day_steps.filter(step => step.compressor() == :off)
+    if resting.sum(step => step.length()) < min_rest { continue }
+    if resting.sum(step => step.exposure_beyond(0)) <= 0 { continue }
     days.push(Day {
       date: local_time.date(day_steps[0].start.time),
-      resting,
+      resting: Flow.of(resting),
       running: Flow.of(day_steps.filter(step => step.compressor() == :on)),
     })
   }

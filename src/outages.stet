@@ -1,6 +1,6 @@
 // Checks the model by predicting past outages, which it was never fitted to.
 import ./local_time
-import ./logs { Celsius, degrees }
+import ./logs { Celsius, Hundredths, degrees }
 import ./model { Day, Model }
 import ./spans { Span }
 import ./steps { Step }
@@ -11,7 +11,7 @@ pub const cold_limit = degrees(logs.warmest_safe)
 const min_rise = 1.0
 
 // If the room is on average less than this many °C warmer than the inside, the same goes for it.
-const min_room_gap = 5.0
+const min_room_gap: Hundredths = 5
 
 // For this long into a stretch, a slow probe may still be showing the cooling that came before it.
 const probe_settling_time = 30m
@@ -272,15 +272,15 @@ fn predicted_rise(inside: Celsius, run: [Step], fitted: Model) -> F64 {
 // Holdover only depends on the warming up to the cold limit. So this stops measuring there, as long
 // as the rise is well clear of the noise.
 fn observed_leak(stretch: [Step]) -> F64? {
-  var hours = 0.0, exposure = 0.0, rise = 0.0
+  var excess = i128(0), exposure = 0.0, rise = 0.0
   for step in stretch {
-    hours += step.hours()
+    excess += step.exposure_beyond(min_room_gap)
     exposure += step.exposure()
     rise = F64(step.end.inside.units - stretch[0].start.inside.units) / 100.0
     if rise >= 2.0 * min_rise and degrees(step.end.inside) > cold_limit { break }
   }
 
-  if rise >= min_rise and exposure >= min_room_gap * hours { rise / exposure } else { none }
+  if rise >= min_rise and excess >= 0 { rise / exposure } else { none }
 }
 
 // The leak as if the stretch began once a slow probe had settled.
