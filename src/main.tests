@@ -830,14 +830,23 @@ test "a warm end takes 2 hours above 8 °C, skips blanks, and counts a gap as an
   )
 }
 
-test "the details start a warm unit from its last value" with scenarios {
+test "the details start a warm unit from its last value, and give a zero no sign" with scenarios {
+  outages = [
+    Outage { day: 2, insides: rising(4.5, 0.24, 11) },
+    Outage { day: 4, insides: [4.5, 4.52, 4.48] },
+  ]
+  fleet = [
+    to_csv("Dip", scripted_rows(outages)),
+    to_csv("Warm", rows_ending_in([9.6, 9.2, 8.8, 8.4, 8.6])),
+  ]
   expect_report(
-    [to_csv("Warm", rows_ending_in([9.6, 9.2, 8.8, 8.4, 8.6]))],
+    fleet,
     "--details",
     """
       Cautious holdover in a 35 °C room, until the inside passes 8 °C
       Rank  Unit  Minutes    Holdover  Fitted up to  Outage checks
          1  Warm        0  0 h 00 min  2026-06-07    1 matched
+         2  Dip       182  3 h 02 min  2026-06-07    1 matched, 1 inconclusive
 
       Warm
       Fitted to 7 days from 2026-06-01 to 2026-06-07
@@ -846,6 +855,15 @@ test "the details start a warm unit from its last value" with scenarios {
       Holdover assumes a time constant of 34.4 h, starting from 8.6 °C
       Outage                                Predicted rise  Actual rise  Check
       2026-06-02 06:00 to 2026-06-02 11:00          2.3 °C       2.4 °C  matched
+
+      Dip
+      Fitted to 7 days from 2026-06-01 to 2026-06-07
+      Time constant 39.0 h, with a standard error of 0.1%
+      The compressor cools by 1.9 °C an hour
+      Holdover assumes a time constant of 34.4 h, starting from 5.5 °C
+      Outage                                Predicted rise  Actual rise  Check
+      2026-06-02 06:00 to 2026-06-02 11:00          2.3 °C       2.4 °C  matched
+      2026-06-04 06:00 to 2026-06-04 07:00          0.5 °C       0.0 °C  inconclusive
       """,
   )
 }
