@@ -66,6 +66,23 @@ test "the details give a check that failed its own verdict" {
   expect details(units.assess(Fridge { outage_leak_factor }.log(), 35)).ends_with("  {words}\n")
 }
 
+test "a figure in the details only has a sign if it rounds to less than zero" {
+  (figure, shown) = each(
+    (-0.0, "0.0"),
+    (-1e-15, "0.0"),
+    (-0.049, "0.0"),
+    (-0.05, "-0.1"),
+    (-10.0, "-10.0"),
+    (0.15, "0.1"),
+  )
+  var one = units.assess(Fridge {}.log(), 35)
+  edit fit = one.fit else panic("it was fitted")
+  fit.fitted.cooling = figure
+  fit.checks[0].predicted_rise = figure
+  fit.checks[0].observed_rise = figure
+  expect details(one).count(" {shown} °C") == 3
+}
+
 test "where the model's holdover is longer, the details keep it and still show the figure" {
   lines = details(units.assess_measured(Fridge {}.log(), 35), is_measuring: true).lines()
   expect lines[lines.size - 3].starts_with("Holdover assumes a time constant")
