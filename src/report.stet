@@ -28,6 +28,12 @@ fn section(title: Str, rows: [List<Text>]) -> Text {
 
 fn celsius(temperature: Celsius) -> Text { "{temperature.text().without_trailing_zeros()} °C" }
 
+// A figure that rounds to zero has no sign. `round_to` would drop it too, but moves some near ties.
+fn rounded_celsius(figure: F64) -> Text {
+  digits = figure.to_fixed(1)
+  if digits == "-0.0" { "0.0 °C" } else { "{digits} °C" }
+}
+
 fn period(first: Moment, last: Moment) -> Text {
   "{local_time.format(first)} to {local_time.format(last)}"
 }
@@ -166,7 +172,7 @@ pub fn details(one: Assessment, is_measuring: Bool = false) -> Text {
       + "{(100.0 * fit.fitted.leak_error / fit.fitted.leak).to_fixed(1)}%",
   ]
   if fit.fitted.cooling is some(cooling) {
-    lines.push("The compressor cools by {cooling.to_fixed(1)} °C an hour")
+    lines.push("The compressor cools by {rounded_celsius(cooling)} an hour")
   }
 
   if one.outcome is :promised(promise) {
@@ -191,8 +197,8 @@ fn check_table(fit: Fit, baseline: Baseline?, is_measuring: Bool) -> Text {
   for one in fit.checks {
     rows.push([
       period(one.first, one.last),
-      "{one.predicted_rise.to_fixed(1)} °C",
-      "{one.observed_rise.to_fixed(1)} °C",
+      rounded_celsius(one.predicted_rise),
+      rounded_celsius(one.observed_rise),
       verdict_words(one.verdict),
       measurement(one, baseline),
     ])
