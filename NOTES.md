@@ -1,9 +1,10 @@
 # Notes
 
 ## Open questions about the spec
-- Should a repair wipe out what the earlier rows say about the readings after it? The ticket for
-  `--repaired` leaves those rows out, but then a door opening, a gap or a stuck sensor that runs up to
-  the repair would go unseen, against rules 1, 9 and 5. Those rules are kept, as the last section says.
+- Should a unit that's only ranked by `--measured` always be ranked at 0 when its log ends warm? A stretch
+  that warmed faster, but stayed at 8 °C or less, has only "warmed" if it ends 1 °C above the start, and a
+  warm end raises the start. If no other stretch counts, and its span is under 4 hours, the unit now gets
+  no holdover, with the model's reason.
 
 ## Rules that must always hold
 1. A reading taken while the door was open, or just after it closed, never enters the fit.

@@ -243,6 +243,13 @@ test "a unit that ends warm keeps its reason for having no holdover, and is meas
   expect assess_as_asked(untried, 35, each(false, true)).outcome == :refused(:no_outage)
 }
 
+// NOTES.md asks whether this unit should be ranked at 0.
+test "a warm end can leave a unit with no stretch that counts" {
+  rows = Fridge { outage_leak_factor: 2.0, outages: [(240, 3)] }.rows()
+  expect assess_measured(Log("A", rows), 35).outcome is :measured(_)
+  expect assess_measured(ending_open_at(9, rows), 35).outcome == :refused(:warmed_faster)
+}
+
 type Strength = Int where 100 <= it <= 160
 type HoursAgo = Int where 0 <= it <= 48
 
