@@ -305,6 +305,24 @@ test "a compressor that waits to restart after an outage doesn't put a good unit
 type HourOfDay = Int where 0 <= it <= 23
 type OutageHours = Int where 8 <= it <= 24
 
+// A unit that's still too warm for its log's last 2 hours, which is 13 readings, is the exception.
+fn expect_start_at_top_of_cycle(log: Log) {
+  :promised(promise) = assess(log, 35).outcome else panic("it should have a holdover")
+  last = log.readings.last_items(13)
+  if last.all(reading => reading.inside > 8) {
+    expect promise.start == last[12].inside
+  } else {
+    expect 5.3 <= promise.start <= 5.9
+  }
+}
+
+test "a working unit that hasn't yet cooled to 8 °C after an outage or a gap has no time left" {
+  var rows =
+    Fridge { time_constant: 12.0, outages: [(24, 30), (455, 21)], restart_minutes: 30 }.rows()
+  if each(false, true) { rows = with_gap(rows, hour(455), hour(476)) }
+  expect minutes_of(Log("A", rows)) == 0
+}
+
 test "however it recovers from outages, a working unit starts from the top of its cycle" (
   time_constant: TimeConstant,
   first_hour: HourOfDay,
@@ -319,8 +337,7 @@ test "however it recovers from outages, a working unit starts from the top of it
     restart_minutes: each(0, 12, 30),
   }
 
-  :promised(promise) = assess(fridge.log(), 35).outcome else panic("it should have a holdover")
-  expect 5.3 <= promise.start <= 5.9
+  expect_start_at_top_of_cycle(fridge.log())
 }
 
 test "outages that left no rows don't move a working unit's start, and aren't recorded" (
@@ -337,8 +354,7 @@ test "outages that left no rows don't move a working unit's start, and aren't re
   }.rows()
 
   for first in unseen { rows = with_gap(rows, hour(first), hour(first + hours)) }
-  :promised(promise) = assess(Log("A", rows), 35).outcome else panic("it should have a holdover")
-  expect 5.3 <= promise.start <= 5.9
+  expect_start_at_top_of_cycle(Log("A", rows))
   expect assess(Log("A", with_gap(rows, hour(24), hour(54))), 35).outcome == :refused(:no_outage)
 }
 
