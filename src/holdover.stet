@@ -32,6 +32,7 @@ pub type Holdover {
 }
   claim F64(@minutes) == exact_minutes(@start, @room, @leak).floor()
   claim 0 <= @minutes and F64(@minutes) <= exact_minutes(@start, @room, @leak)
+  claim @start < 8 or @minutes == 0
 
 // The start is the warmest of the second warmest day's peak, where the unit was last seen to stay,
 // and its warm end.
@@ -68,7 +69,6 @@ pub fn estimate(
   require recent.size >= model.min_days
 
   claim result.room == room
-  claim result.start < 8 or result.minutes == 0
   claim is_cautious_start(result.start, seen)
   claim is_cautious(result.leak, recent, fitted, checks)
 

@@ -141,6 +141,8 @@ pub fn check_all(outage_steps: [Step], days: [Day], latest: Model) -> List<Check
     invariant start == 0
       or start == outage_steps.size
       or outage_steps[start].start.time != outage_steps[start - 1].end.time
+
+    // The steps from `start` to `at` follow on from each other.
     invariant every i in start..at {
       i + 1 < outage_steps.size and outage_steps[i + 1].start.time == outage_steps[i].end.time
     }

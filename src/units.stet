@@ -209,6 +209,9 @@ pub fn assess_measured(log: Log, room: HotRoom) -> Assessment {
     room,
   }
 
+  // This is why a unit that ends warm is measured at 0.
+  prove baseline.start > 8 or not warm_ends.ends_warm(log)
+
   deciding = measured.deciding_figure(fit.checks, baseline)
   one.baseline = baseline
   figure = deciding else return one
