@@ -243,7 +243,6 @@ test "a unit that ends warm keeps its reason for having no holdover, and is meas
   expect assess_as_asked(untried, 35, each(false, true)).outcome == :refused(:no_outage)
 }
 
-// NOTES.md asks whether this unit should be ranked at 0.
 test "a warm end can leave a unit with no stretch that counts" {
   rows = Fridge { outage_leak_factor: 2.0, outages: [(240, 3)] }.rows()
   expect assess_measured(Log("A", rows), 35).outcome is :measured(_)
