@@ -1,6 +1,5 @@
 import ./logs { Door, DoorMark, Rows }
-
-fn minute(n: Int) -> Moment { Moment.epoch() + n * 1m }
+import ./testing/times { minute }
 
 fn log_of(marks: [(Int, Door)]) -> Log {
   door_marks = marks.map(((at, door)) => DoorMark { time: minute(at), door })

@@ -1,12 +1,11 @@
 import ./logs { DoorMark, Reading, Rows }
-
-fn hour(n: Int) -> Moment { Moment.epoch() + n * 1h }
+import ./testing/times { hour, minute }
 
 // Forty days in which every sensor keeps changing.
 fn working_rows(every_minutes: Int = 10) -> Rows {
   var rows = Rows {}
   for n in 0..40 * 24 * 60 / every_minutes {
-    time = Moment.epoch() + n * every_minutes * 1m
+    time = minute(n * every_minutes)
     rows.readings.push(
       if n % 2 == 0 {
         Reading { time, inside: 4, room: 24, compressor: :off }

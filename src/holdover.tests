@@ -1,5 +1,5 @@
-import ./simulated { daily_rests }
 import ./steps
+import ./testing/hand_made { daily_rests }
 
 type TimeConstant = Int where 2 <= it <= 300
 

@@ -1,6 +1,7 @@
 import ./logs { Celsius }
-import ./simulated { Fridge, daily_rests }
 import ./steps
+import ./testing/hand_made { daily_rests }
+import ./testing/simulated { Fridge }
 
 fn worsening_of(fridge: Fridge) -> Worsening? {
   worsening(model.usable_days(steps.screen(fridge.log(), []).routine))

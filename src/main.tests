@@ -2,10 +2,10 @@
 import server/scenarios { CommandResult, run_command, start_command, write_file }
 import ./local_time
 import ./logs { Celsius, Rows }
-import ./simulated {
-  Fridge, Outage, hour, june, march_fridge, quiet_fridge, scripted_rows, to_csv, with_frozen_inside,
-  with_gap,
-}
+import ./testing/edits { with_frozen_inside, with_gap }
+import ./testing/hand_made { Outage, scripted_rows }
+import ./testing/simulated { Fridge, march_fridge, quiet_fridge, to_csv }
+import ./testing/times { hour, june }
 
 const header = "unit,time,inside_c,room_c,compressor,door\n"
 
@@ -163,8 +163,7 @@ test "a last day only counts by itself if it leaks well above the fit" with scen
 
 // The unit's log, with its inside sensor frozen between these times of day on 2026-06-03.
 fn csv_with_freeze(fridge: Fridge, first: Duration, last: Duration) -> Text {
-  day = hour(24 * fridge.first_day + 48)
-  to_csv(fridge.unit, with_frozen_inside(fridge.rows(), day + first, day + last))
+  to_csv(fridge.unit, with_frozen_inside(fridge.rows(), june(3) + first, june(3) + last))
 }
 
 test "a sensor that froze in the only outage is a fault, and nothing is promised" with scenarios {
@@ -238,7 +237,7 @@ test "a wait to restart after outages that left no rows doesn't put a good unit 
 
   var rows = good.rows()
   for (first, hours) in good.outages[1..] {
-    cut = hour(24 * good.first_day + first)
+    cut = good.begins + first * 1h
     rows = with_gap(rows, cut, cut + hours * 1h)
   }
 

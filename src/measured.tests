@@ -1,6 +1,6 @@
 import ./logs { Reading }
 import ./outages { Verdict }
-import ./simulated { hour }
+import ./testing/times { hour }
 
 const usual = Baseline { start: 5.5, routine_leak: 0.025, room: 35 }
 

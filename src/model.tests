@@ -1,5 +1,7 @@
 import ./logs { Celsius, Log, Reading, Rows }
-import ./simulated { Fridge, daily_rests, hour }
+import ./testing/hand_made { daily_rests }
+import ./testing/simulated { Fridge }
+import ./testing/times { hour }
 
 fn fit_log(log: Log) -> Model { fit(usable_days(steps.screen(log, []).routine)) }
 

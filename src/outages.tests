@@ -1,5 +1,7 @@
-import ./logs { Celsius, DoorMark, Log, Reading, Rows }
-import ./simulated { Fridge, daily_rests, hour }
+import ./logs { Celsius, Log, Reading, Rows }
+import ./testing/hand_made { daily_rests }
+import ./testing/simulated { Fridge }
+import ./testing/times { hour }
 
 fn check_log(log: Log) -> List<Check> {
   screened = steps.screen(log, [])

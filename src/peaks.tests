@@ -1,5 +1,5 @@
 import ./logs { Compressor, Log, Reading, Rows }
-import ./simulated { hour }
+import ./testing/times { hour }
 
 // A rest that ends at 5 °C, and then these readings, half an hour apart.
 fn peaks_after_rest(compressor: Compressor, insides: [Celsius]) -> Peaks {

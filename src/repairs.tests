@@ -1,5 +1,5 @@
 import ./logs { Rows }
-import ./simulated { june }
+import ./testing/times { june }
 
 test "a repair's time is written as in the logs, or is a date alone" {
   (written, time) = each(

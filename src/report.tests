@@ -1,5 +1,7 @@
 import ./faults { Signal }
-import ./simulated { Fridge, hour, quiet_fridge, with_frozen_inside }
+import ./testing/edits { with_frozen_inside }
+import ./testing/simulated { Fridge, quiet_fridge }
+import ./testing/times { hour }
 import ./units { Refusal }
 
 fn refused(unit: Str, reason: Refusal, take found: List<Fault>) -> Assessment {

@@ -1,5 +1,5 @@
 import ./logs { Celsius }
-import ./simulated { hour }
+import ./testing/times { hour }
 
 // Readings half an hour apart, in a room at 24 °C.
 fn readings_of(insides: [Celsius]) -> List<Reading> {

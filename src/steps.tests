@@ -1,6 +1,5 @@
 import ./logs { DoorMark, Rows }
-
-fn minute(n: Int) -> Moment { Moment.epoch() + n * 1m }
+import ./testing/times { minute }
 
 fn log_of(states: [(Int, Compressor)], take door_marks: List<DoorMark> = []) -> Log {
   readings =

@@ -1,5 +1,7 @@
 import ./logs { Celsius, Rows }
-import ./simulated { Fridge, hour, march_fridge, quiet_fridge, with_frozen_inside, with_gap }
+import ./testing/edits { with_frozen_inside, with_gap }
+import ./testing/simulated { Fridge, march_fridge, quiet_fridge }
+import ./testing/times { hour, june }
 
 fn minutes_of(log: Log, room: HotRoom = 35) -> Int {
   assess(log, room).minutes() else panic("it should have a holdover")
@@ -384,7 +386,7 @@ test "a sensor that was stuck through the only outage doesn't pass for a cold un
 // This is where the caution stops. If these figures change, so must README.md's.
 test "a sensor that freezes for the last 90 minutes of a short outage isn't noticed" {
   fridge = Fridge { ..quiet_fridge("A", days: 7, outage_hours: 4), outage_leak_factor: 1.4 }
-  last = hour(24 * fridge.first_day + 62) - 30m
+  last = june(3) + 13.5h
   expect true_minutes(1.4 / 40.0, 35.0) == 151
   expect minutes_of(Log("A", with_frozen_inside(fridge.rows(), last - 90m, last))) == 189
 }

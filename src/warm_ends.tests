@@ -1,5 +1,5 @@
 import ./logs { Reading, Row, Rows }
-import ./simulated { hour }
+import ./testing/times { hour }
 
 // A log with these inside values at these times. The rows of `partial` have no other value.
 fn log_of(whole: [(Duration, Celsius)], partial: [(Duration, Celsius?)] = []) -> Log {

@@ -2,12 +2,13 @@
 // and shares no code with the model.
 import math
 import random
-import ./local_time
-import ./logs { Celsius, Compressor, DoorMark, Log, Reading, Rows }
+import ../local_time
+import ../logs { Celsius, Compressor, DoorMark, Log, Reading, Rows }
+import ./times { hour, june }
 
 pub data Fridge {
   unit: Text = "A",
-  first_day: Int = 0,  // how many days after 2026-03-01 the log begins
+  begins: Moment = hour(0),  // the hours below count from this
   days: Int = 20,
   time_constant: F64 = 40.0,        // in hours, which is 1 / leak
   final_leak_factor: F64 = 1.0,     // the leak changes steadily, to this many times what it was
@@ -36,7 +37,7 @@ pub data Fridge {
 pub fn quiet_fridge(unit: Str, days: Int, outage_hours: Int) -> Fridge {
   Fridge {
     unit,
-    first_day: 92,
+    begins: june(1),
     days,
     cooling: 3.0,
     warmest_hour: 15,
@@ -60,10 +61,6 @@ pub fn march_fridge(unit: Str, days: Int, time_constant: F64, outage_hours: Int)
   }
 }
 
-pub fn hour(n: Int) -> Moment {
-  (local_time.parse("2026-03-01 00:00") else panic("that's a time")) + n * 1h
-}
-
 // A sensor has noise, and reads in whole steps.
 fn Fridge.sense(self, truth: F64, step: Celsius, edit rng: random.Rng) -> Celsius {
   sensed = truth + @noise * rng.normal()
@@ -75,9 +72,8 @@ fn Fridge.sense(self, truth: F64, step: Celsius, edit rng: random.Rng) -> Celsiu
 pub fn Fridge.rows(self) -> Rows {
   var rng = random.new(@seed), rows = Rows {}, inside = 4.5, warm_air = 0.0, state = Compressor.off
   var wait = 0, probe = inside
-  start = hour(24 * @first_day)
   for minute in 0..@days * 1440 {
-    time = start + minute * 1m
+    time = @begins + minute * 1m
     progress = F64(minute) / F64(@days * 1440)
     phase = math.tau * F64(minute - 60 * (@warmest_hour - 6)) / 1440.0
     room = 24.0 + @room_swing * phase.sin() + @final_room_shift * progress
@@ -145,80 +141,3 @@ pub fn to_csv(unit: Str, rows: Rows) -> Text {
 }
 
 pub fn Fridge.csv(self) -> Text { to_csv(@unit, @rows()) }
-
-// A log with no noise, and one rest a day, in which the inside warms by that day's rise. The room
-// stays `gap` above the inside, so by default the day's leak is its rise / 20.
-pub fn daily_rests(rises: [Celsius], length: Duration = 1h, gap: Celsius = 20) -> Log {
-  var rows = Rows {}
-  for day, rise in rises {
-    // The 30 minutes after the night's gap aren't routine. These readings fill them, and make no
-    // step.
-    for (before, compressor) in [(1h, Compressor.off), (30m, Compressor.on)] {
-      rows.readings.push(Reading { time: hour(24 * day) - before, inside: 4, room: 24, compressor })
-    }
-
-    for half in 0..=2 {
-      inside: Celsius = if half == 2 { 4 + rise } else { 4 }
-      time = hour(24 * day) + length * half / 2
-      rows.readings.push(Reading { time, inside, room: inside + gap, compressor: :off })
-    }
-  }
-
-  Log("A", rows)
-}
-
-// The inside sensor repeats what it read at `first`, up to and including `last`.
-pub fn with_frozen_inside(take rows: Rows, first: Moment, last: Moment) -> Rows {
-  held = rows.readings.first_where(one => one.time == first)?.inside else panic("it was read then")
-  for edit reading in rows.readings {
-    if first <= reading.time <= last { reading.inside = held }
-  }
-
-  rows
-}
-
-// The logger writes nothing from `first` until `end`.
-pub fn with_gap(take rows: Rows, first: Moment, end: Moment) -> Rows {
-  rows.readings.retain(reading => not (first <= reading.time < end))
-  rows.door_marks.retain(mark => not (first <= mark.time < end))
-  rows
-}
-
-// The inside readings of an outage that begins at 06:00 on this day of June 2026.
-pub data Outage { day: Int, insides: List<Celsius> }
-
-// A hand-made log, with a reading every half hour from 2026-06-01. Between its outages, the inside
-// rises from 3.5 to 5.5 °C in 4 hours, and then is cooled for an hour.
-pub fn scripted_rows(
-  outages: [Outage],
-  days: Int = 7,
-  leak_doubles_at: Moment? = none,
-  leak_mended_at: Moment? = none,
-) -> Rows {
-  var rows = Rows {}, inside: Celsius = 4.1, compressor = Compressor.on
-  for n in 0..days * 48 {
-    time = june(1) + n * 30m
-    scripted = outages.filter_map(one => one.insides.get(n - (one.day - 1) * 48 - 12))
-    is_mended = leak_mended_at is some(end) and time >= end
-    (inside, compressor) = if scripted.first() is some(value) {
-      (value, :outage)
-    } else if compressor == :outage or inside >= 5.5 {
-      (4.8, :on)
-    } else if compressor == :on {
-      if inside == 4.8 { (4.1, :on) } else { (3.5, :off) }
-    } else if leak_doubles_at is some(first) and time >= first and not is_mended {
-      (inside + 0.5, :off)
-    } else {
-      (inside + 0.25, :off)
-    }
-
-    room: Celsius = if n % 2 == 0 { 23.9 } else { 24.1 }
-    rows.readings.push(Reading { time, inside, room, compressor })
-    rows.door_marks.push(DoorMark { time, door: :closed })
-  }
-
-  rows
-}
-
-// The midnight that begins this day of June 2026.
-pub fn june(day: Int) -> Moment { hour(24 * (91 + day)) }

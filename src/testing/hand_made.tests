@@ -1,0 +1,60 @@
+// Logs with no noise, whose readings are chosen so that a result can be worked out by hand.
+import ../logs { Celsius, Compressor, DoorMark, Log, Reading, Rows }
+import ./times { hour, june }
+
+// The inside readings of an outage that begins at 06:00 on this day of June 2026.
+pub data Outage { day: Int, insides: List<Celsius> }
+
+// A hand-made log, with a reading every half hour from 2026-06-01. Between its outages, the inside
+// rises from 3.5 to 5.5 °C in 4 hours, and then is cooled for an hour.
+pub fn scripted_rows(
+  outages: [Outage],
+  days: Int = 7,
+  leak_doubles_at: Moment? = none,
+  leak_mended_at: Moment? = none,
+) -> Rows {
+  var rows = Rows {}, inside: Celsius = 4.1, compressor = Compressor.on
+  for n in 0..days * 48 {
+    time = june(1) + n * 30m
+    scripted = outages.filter_map(one => one.insides.get(n - (one.day - 1) * 48 - 12))
+    is_mended = leak_mended_at is some(end) and time >= end
+    (inside, compressor) = if scripted.first() is some(value) {
+      (value, :outage)
+    } else if compressor == :outage or inside >= 5.5 {
+      (4.8, :on)
+    } else if compressor == :on {
+      if inside == 4.8 { (4.1, :on) } else { (3.5, :off) }
+    } else if leak_doubles_at is some(first) and time >= first and not is_mended {
+      (inside + 0.5, :off)
+    } else {
+      (inside + 0.25, :off)
+    }
+
+    room: Celsius = if n % 2 == 0 { 23.9 } else { 24.1 }
+    rows.readings.push(Reading { time, inside, room, compressor })
+    rows.door_marks.push(DoorMark { time, door: :closed })
+  }
+
+  rows
+}
+
+// A log with no noise, and one rest a day, in which the inside warms by that day's rise. The room
+// stays `gap` above the inside, so by default the day's leak is its rise / 20.
+pub fn daily_rests(rises: [Celsius], length: Duration = 1h, gap: Celsius = 20) -> Log {
+  var rows = Rows {}
+  for day, rise in rises {
+    // The 30 minutes after the night's gap aren't routine. These readings fill them, and make no
+    // step.
+    for (before, compressor) in [(1h, Compressor.off), (30m, Compressor.on)] {
+      rows.readings.push(Reading { time: hour(24 * day) - before, inside: 4, room: 24, compressor })
+    }
+
+    for half in 0..=2 {
+      inside: Celsius = if half == 2 { 4 + rise } else { 4 }
+      time = hour(24 * day) + length * half / 2
+      rows.readings.push(Reading { time, inside, room: inside + gap, compressor: :off })
+    }
+  }
+
+  Log("A", rows)
+}
