@@ -1,5 +1,4 @@
-import ./steps
-import ./testing/hand_made { daily_rests }
+import ./testing/days { daily_rests, usable_days_of }
 
 type TimeConstant = Int where 2 <= it <= 300
 
@@ -25,7 +24,7 @@ test "the last day counts by itself from 15% above the fit, and changes nothing 
   // Over these 14 days, a last rise of 1.163 is just 15% above the mean.
   (last, routine_rise): (Celsius, F64) = each((1.17, 1.17), (1.16, (1.0 + 1.0 + 1.16) / 3.0))
   rises: List<Celsius> = List.filled(13, 1)
-  days = model.usable_days(steps.screen(daily_rests(rises + [last]), []).routine)
+  days = usable_days_of(daily_rests(rises + [last]))
   expect cautious_leak(days, model.fit(days), []).is_near(1.1 * routine_rise / 20.0, 1e-9)
 }
 
@@ -37,6 +36,6 @@ test "the day before the last counts in the same way, but no earlier one does" {
     ([1, 2, 1.5], 2.0),
   )
   rises: List<Celsius> = List.filled(11, 1)
-  days = model.usable_days(steps.screen(daily_rests(rises + last_three), []).routine)
+  days = usable_days_of(daily_rests(rises + last_three))
   expect cautious_leak(days, model.fit(days), []).is_near(1.1 * routine_rise / 20.0, 1e-9)
 }

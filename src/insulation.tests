@@ -1,11 +1,8 @@
 import ./logs { Celsius }
-import ./steps
-import ./testing/hand_made { daily_rests }
+import ./testing/days { daily_rests, usable_days_of }
 import ./testing/simulated { Fridge }
 
-fn worsening_of(fridge: Fridge) -> Worsening? {
-  worsening(model.usable_days(steps.screen(fridge.log(), []).routine))
-}
+fn worsening_of(fridge: Fridge) -> Worsening? { worsening(usable_days_of(fridge.log())) }
 
 test "a growing leak is flagged" {
   // The middles of the first and the last 14 days are at 7 and 49 days, of 56.
@@ -40,7 +37,7 @@ test "a steady unit isn't flagged" (time_constant: TimeConstant, days: Days, see
 // Each spell is a number of days, and how much the inside warms on each of them.
 fn worsening_in(spells: [(Int, Celsius)]) -> Worsening? {
   rises = spells.flat_map(((count, rise)) => List.filled(count, rise))
-  worsening(model.usable_days(steps.screen(daily_rests(rises), []).routine))
+  worsening(usable_days_of(daily_rests(rises)))
 }
 
 test "the flag takes 15% over 14 days, or 50% over 3" {

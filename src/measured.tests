@@ -1,5 +1,5 @@
-import ./logs { Reading }
 import ./outages { Verdict }
+import ./testing/hand_made { readings_of }
 import ./testing/times { hour }
 
 const usual = Baseline { start: 5.5, routine_leak: 0.025, room: 35 }
@@ -11,13 +11,7 @@ fn stretch_of(
   room: Celsius = 24,
   interval: Duration = 30m,
 ) -> Check {
-  readings = List.filled_by(insides.size, n => Reading {
-    time: hour(0) + n * interval,
-    inside: insides[n],
-    room,
-    compressor: :outage,
-  })
-
+  readings = readings_of(insides, room, interval)
   Check {
     first: hour(0),
     last: readings[readings.size - 1].time,

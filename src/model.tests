@@ -1,9 +1,9 @@
 import ./logs { Celsius, Log, Reading, Rows }
-import ./testing/hand_made { daily_rests }
+import ./testing/days { daily_rests, usable_days_of }
 import ./testing/simulated { Fridge }
 import ./testing/times { hour }
 
-fn fit_log(log: Log) -> Model { fit(usable_days(steps.screen(log, []).routine)) }
+fn fit_log(log: Log) -> Model { fit(usable_days_of(log)) }
 
 test "the fit finds a simulated unit's leak and cooling" {
   time_constant = each(12.0, 40.0, 150.0)
@@ -47,14 +47,14 @@ test "in one time constant, the inside closes 63% of its gap to the room" {
 test "a usable day takes an hour of rest, in a room that's warmer than the inside" {
   (length, gap, count): (Duration, Celsius, Int) =
     each((1h, 0.01, 1), (59m, 20, 0), (1h, 0, 0), (1h, -1, 0))
-  expect usable_days(steps.screen(daily_rests([1], length, gap), []).routine).size == count
+  expect usable_days_of(daily_rests([1], length, gap)).size == count
 }
 
 // Whether a rest at 4 °C makes its day usable, with these room readings at these times.
 fn is_usable(rooms: [(Duration, Celsius)]) -> Bool {
   readings =
     rooms.map(((at, room)) => Reading { time: hour(0) + at, inside: 4, room, compressor: :off })
-  not usable_days(steps.screen(Log("A", Rows { readings }), []).routine).is_empty()
+  not usable_days_of(Log("A", Rows { readings })).is_empty()
 }
 
 type Second = Int where 0 < it < 3600

@@ -1,12 +1,12 @@
-import ./logs { Celsius, Log, Reading, Rows }
-import ./testing/hand_made { daily_rests }
+import ./logs { Celsius, Log, Rows }
+import ./testing/days { daily_rests, usable_days_of }
+import ./testing/hand_made { readings_of }
 import ./testing/simulated { Fridge }
 import ./testing/times { hour }
 
 fn check_log(log: Log) -> List<Check> {
-  screened = steps.screen(log, [])
-  days = model.usable_days(screened.routine)
-  check_all(screened.outage_steps, days, model.fit(days.last_items(14)))
+  days = usable_days_of(log)
+  check_all(steps.screen(log, []).outage_steps, days, model.fit(days.last_items(14)))
 }
 
 fn verdicts(fridge: Fridge) -> List<Verdict> { check_log(fridge.log()).map(one => one.verdict) }
@@ -47,10 +47,6 @@ test "each outage is judged by the insulation of its own time" {
   expect verdicts(fridge) == [:matched, :matched, :matched]
 }
 
-fn days_rising(rises: [Celsius]) -> List<Day> {
-  model.usable_days(steps.screen(daily_rests(rises), []).routine)
-}
-
 test "the leak up to a stretch is that of 7 days at most, up to its own date, or else the first's" {
   (began, mean_rise) = each(
     (hour(-1), 1.0),
@@ -60,21 +56,17 @@ test "the leak up to a stretch is that of 7 days at most, up to its own date, or
     (hour(7 * 24), 5.0),
     (hour(100 * 24), 6.0),
   )
-  expect leak_up_to(began, days_rising([1, 2, 3, 4, 5, 6, 7, 8, 9])).is_near(mean_rise / 20.0, 1e-9)
+  days = usable_days_of(daily_rests([1, 2, 3, 4, 5, 6, 7, 8, 9]))
+  expect leak_up_to(began, days).is_near(mean_rise / 20.0, 1e-9)
 }
 
 // An outage with these inside readings, by default half an hour apart. There are too few routine
 // days to fit, so it's predicted by a model with the given leak.
 fn check_readings(insides: [Celsius], room: Celsius, leak: F64, interval: Duration = 30m) -> Check {
-  readings = List.filled_by(insides.size, n => Reading {
-    time: hour(0) + n * interval,
-    inside: insides[n],
-    room,
-    compressor: :outage,
-  })
-
+  readings = readings_of(insides, room, interval)
   outage_steps = steps.screen(Log("A", Rows { readings }), []).outage_steps
-  [only] = check_all(outage_steps, days_rising([1]), Model { leak, leak_error: 0.0, cooling: none })
+  days = usable_days_of(daily_rests([1]))
+  [only] = check_all(outage_steps, days, Model { leak, leak_error: 0.0, cooling: none })
     else panic("there's one stretch")
   only
 }

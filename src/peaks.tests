@@ -1,22 +1,11 @@
-import ./logs { Compressor, Log, Reading, Rows }
+import ./logs { Compressor, Log, Rows }
+import ./testing/hand_made { readings_of }
 import ./testing/times { hour }
 
 // A rest that ends at 5 °C, and then these readings, half an hour apart.
 fn peaks_after_rest(compressor: Compressor, insides: [Celsius]) -> Peaks {
-  rest = List.filled_by(2, n => Reading {
-    time: hour(1) + n * 30m,
-    inside: 5,
-    room: 24,
-    compressor: :off,
-  })
-
-  later = List.filled_by(insides.size, n => Reading {
-    time: hour(2) + n * 30m,
-    inside: insides[n],
-    room: 24,
-    compressor,
-  })
-
+  rest = readings_of([5, 5], compressor: :off, first: hour(1))
+  later = readings_of(insides, compressor: compressor, first: hour(2))
   routine = steps.screen(Log("A", Rows { readings: rest + later }), []).routine
   since(local_time.date(hour(0)), routine, warm_end: none)
 }

@@ -1,15 +1,5 @@
 import ./logs { Celsius }
-import ./testing/times { hour }
-
-// Readings half an hour apart, in a room at 24 °C.
-fn readings_of(insides: [Celsius]) -> List<Reading> {
-  List.filled_by(insides.size, n => Reading {
-    time: hour(0) + n * 30m,
-    inside: insides[n],
-    room: 24,
-    compressor: :outage,
-  })
-}
+import ./testing/hand_made { readings_of }
 
 test "a span ends before the first reading above 8 °C" {
   expect bounds(readings_of([4, 6, 8, 8.01, 7, 7.5])) == (0, 2)

@@ -1,4 +1,5 @@
 import ./logs { DoorMark, Rows }
+import ./testing/edits { repaired_at }
 import ./testing/times { minute }
 
 fn log_of(states: [(Int, Compressor)], take door_marks: List<DoorMark> = []) -> Log {
@@ -79,39 +80,35 @@ test "an outage in the middle of a compressor's stuck spell is still checked" {
   expect screened.routine.steps.is_empty() and starts(screened.outage_steps) == [20]
 }
 
-fn repaired_at(at: Int, take log: Log) -> Log {
-  log.repaired = minute(at)
-  log
-}
-
 fn every_ten_minutes(compressor: Compressor) -> List<(Int, Compressor)> {
   List.filled_by(8, n => (n * 10, compressor))
 }
 
 test "steps begin with the first reading at or after a repair, even in an outage" {
   (repair, expected): (Int, List<Int>) = each((40, [40, 50, 60]), (41, [50, 60]), (70, []))
-  resting = repaired_at(repair, log_of(every_ten_minutes(:off)))
+  resting = repaired_at(minute(repair), log_of(every_ten_minutes(:off)))
   expect starts(screen(resting, []).routine.steps) == expected
-  outage = repaired_at(repair, log_of(every_ten_minutes(:outage)))
+  outage = repaired_at(minute(repair), log_of(every_ten_minutes(:outage)))
   expect starts(screen(outage, []).outage_steps) == expected
 }
 
 test "a door that was open just before a repair still spoils the readings after it" {
   marks = [DoorMark { time: minute(5), door: :open }, DoorMark { time: minute(15), door: :closed }]
-  resting = repaired_at(20, log_of(every_ten_minutes(:off), copy marks[..]))
+  resting = repaired_at(minute(20), log_of(every_ten_minutes(:off), copy marks[..]))
   expect starts(screen(resting, []).routine.steps) == [50, 60]
-  outage = repaired_at(20, log_of(every_ten_minutes(:outage), copy marks[..]))
+  outage = repaired_at(minute(20), log_of(every_ten_minutes(:outage), copy marks[..]))
   expect starts(screen(outage, []).outage_steps) == [50, 60]
 }
 
 test "the 30 minutes after a gap aren't routine, though it began before a repair" {
   log = log_of([(-60, Compressor.off)] + every_ten_minutes(:off))
-  expect starts(screen(repaired_at(each(-30, 0, 20), log), []).routine.steps) == [40, 50, 60]
+  expect starts(screen(repaired_at(minute(each(-30, 0, 20)), log), []).routine.steps)
+    == [40, 50, 60]
 }
 
 test "an outage that ended before a repair is left out, and so is the wait after it" {
   log = log_of([(-20, Compressor.outage), (-10, :outage)] + every_ten_minutes(:off))
-  screened = screen(repaired_at(0, log), [])
+  screened = screen(repaired_at(minute(0), log), [])
   expect screened.outage_steps.is_empty() and screened.routine.steps.size == 7
-  expect starts(screen(repaired_at(-10, log), []).routine.steps) == [30, 40, 50, 60]
+  expect starts(screen(repaired_at(minute(-10), log), []).routine.steps) == [30, 40, 50, 60]
 }

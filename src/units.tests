@@ -1,5 +1,5 @@
 import ./logs { Celsius, Rows }
-import ./testing/edits { with_frozen_inside, with_gap }
+import ./testing/edits { repaired_at, with_frozen_inside, with_gap }
 import ./testing/simulated { Fridge, march_fridge, quiet_fridge }
 import ./testing/times { hour, june }
 
@@ -576,11 +576,6 @@ test "the model wins a tie with a measured holdover" {
   (some(fit), some(baseline)) = (one.fit, one.baseline) else panic("it can be measured")
   expect measured.deciding_figure(fit.checks, baseline)?.minutes == 0
   expect one.outcome is :promised(promise) and promise.minutes == 0
-}
-
-fn repaired_at(repair: Moment, take log: Log) -> Log {
-  log.repaired = repair
-  log
 }
 
 test "a repaired unit needs an outage since its repair, and 5 usable days" {

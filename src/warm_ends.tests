@@ -1,4 +1,5 @@
 import ./logs { Reading, Row, Rows }
+import ./testing/edits { repaired_at }
 import ./testing/times { hour }
 
 // A log with these inside values at these times. The rows of `partial` have no other value.
@@ -39,9 +40,7 @@ test "of two values for one time, the warmer counts" {
 }
 
 test "a run only counts from the repair on" {
-  var log = log_of([(0h, 9), (1h, 9), (2h, 9)])
-  log.repaired = hour(0)
-  expect find(log) == 9
-  log.repaired = hour(0) + 1s
-  expect find(log) is none
+  log = log_of([(0h, 9), (1h, 9), (2h, 9)])
+  expect find(repaired_at(hour(0), log)) == 9
+  expect find(repaired_at(hour(0) + 1s, log)) is none
 }

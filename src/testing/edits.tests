@@ -1,5 +1,5 @@
 // Things that go wrong with a log, or happen to its unit.
-import ../logs { Rows }
+import ../logs { Log, Rows }
 
 // The inside sensor repeats what it read at `first`, up to and including `last`.
 pub fn with_frozen_inside(take rows: Rows, first: Moment, last: Moment) -> Rows {
@@ -16,4 +16,9 @@ pub fn with_gap(take rows: Rows, first: Moment, end: Moment) -> Rows {
   rows.readings.retain(reading => not (first <= reading.time < end))
   rows.door_marks.retain(mark => not (first <= mark.time < end))
   rows
+}
+
+pub fn repaired_at(repair: Moment, take log: Log) -> Log {
+  log.repaired = repair
+  log
 }

@@ -1,5 +1,5 @@
 // Logs with no noise, whose readings are chosen so that a result can be worked out by hand.
-import ../logs { Celsius, Compressor, DoorMark, Log, Reading, Rows }
+import ../logs { Celsius, Compressor, DoorMark, Reading, Rows }
 import ./times { hour, june }
 
 // The inside readings of an outage that begins at 06:00 on this day of June 2026.
@@ -38,23 +38,18 @@ pub fn scripted_rows(
   rows
 }
 
-// A log with no noise, and one rest a day, in which the inside warms by that day's rise. The room
-// stays `gap` above the inside, so by default the day's leak is its rise / 20.
-pub fn daily_rests(rises: [Celsius], length: Duration = 1h, gap: Celsius = 20) -> Log {
-  var rows = Rows {}
-  for day, rise in rises {
-    // The 30 minutes after the night's gap aren't routine. These readings fill them, and make no
-    // step.
-    for (before, compressor) in [(1h, Compressor.off), (30m, Compressor.on)] {
-      rows.readings.push(Reading { time: hour(24 * day) - before, inside: 4, room: 24, compressor })
-    }
-
-    for half in 0..=2 {
-      inside: Celsius = if half == 2 { 4 + rise } else { 4 }
-      time = hour(24 * day) + length * half / 2
-      rows.readings.push(Reading { time, inside, room: inside + gap, compressor: :off })
-    }
-  }
-
-  Log("A", rows)
+// Evenly spaced readings with these inside values. By default they're an outage's.
+pub fn readings_of(
+  insides: [Celsius],
+  room: Celsius = 24,
+  interval: Duration = 30m,
+  compressor: Compressor = :outage,
+  first: Moment = hour(0),
+) -> List<Reading> {
+  List.filled_by(insides.size, n => Reading {
+    time: first + n * interval,
+    inside: insides[n],
+    room,
+    compressor,
+  })
 }
