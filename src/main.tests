@@ -4,7 +4,7 @@ import ./local_time
 import ./logs { Celsius, Rows }
 import ./testing/edits { with_frozen_inside, with_gap }
 import ./testing/hand_made { Outage, scripted_rows }
-import ./testing/simulated { Fridge, march_fridge, quiet_fridge, to_csv }
+import ./testing/simulated { Fridge, finely_logged_fridge, quiet_fridge, to_csv }
 import ./testing/times { hour, june }
 
 const header = "unit,time,inside_c,room_c,compressor,door\n"
@@ -728,8 +728,8 @@ test "a wrong repair exits with 2, and a repair excuses no bad line" with scenar
 
 test "a unit with a slow probe is ranked before a better unit" with scenarios {
   // Slow's probe would pass 8 °C after 179 minutes.
-  slow = march_fridge("Slow", days: 14, time_constant: 30.0, outage_hours: 4)
-  quick = march_fridge("Quick", days: 14, time_constant: 45.0, outage_hours: 4)
+  slow = finely_logged_fridge("Slow", days: 14, time_constant: 30.0, outage_hours: 4)
+  quick = finely_logged_fridge("Quick", days: 14, time_constant: 45.0, outage_hours: 4)
   expect_report(
     [Fridge { ..slow, probe_minutes: 20 }.csv(), quick.csv()],
     "",
@@ -870,7 +870,7 @@ test "the details start a warm unit from its last value, and give a zero no sign
 test "a seal that failed the night after the outage isn't measured as sound" with scenarios {
   // It would last 106 minutes.
   failed = Fridge {
-    ..march_fridge("Failed", days: 16, time_constant: 60.0, outage_hours: 12),
+    ..finely_logged_fridge("Failed", days: 16, time_constant: 60.0, outage_hours: 12),
     outages: [(32, 12)],
     seal_fails_at_hour: 48,
     seal_leak_factor: 3.0,
@@ -916,7 +916,7 @@ test "an outage with no usable day up to it is scaled from the first one after" 
 test "an hour more of log doesn't undo a leak that was counted for a day" with scenarios {
   // It would last 334 minutes.
   failed = Fridge {
-    ..march_fridge("Failed", days: 21, time_constant: 126.0, outage_hours: 12),
+    ..finely_logged_fridge("Failed", days: 21, time_constant: 126.0, outage_hours: 12),
     seal_fails_at_hour: 19 * 24,
   }
 

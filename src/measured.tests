@@ -28,7 +28,8 @@ fn stretch_of(
 
 fn kind_of(checked: Check) -> Kind? { figure(checked, usual)?.kind }
 
-test "the ticket's worked example" {
+test "a stretch that warmed for 4 hours, with a little less leak than today's, gives 72 minutes" {
+  // Its span has 4,296 degree-minutes, and 4296 / 29.5 * 0.7 * (2.5 / 3.5) * 0.997 is 72.6.
   checked = stretch_of([4.5, 4.9, 5.3, 5.7, 6.1, 6.5, 6.9, 7.3, 7.7, 8.1])
   expect figure(checked, Baseline { ..usual, routine_leak: 0.025 / 0.997 })
     == Figure { kind: :warmed, minutes: 72, stretch_began: hour(0) }
@@ -72,7 +73,7 @@ test "a figure that's exactly a whole minute isn't rounded to the one below" {
     == 7 * tens
 }
 
-// The ticket's arithmetic, in exact fractions. The leaks are in any one unit.
+// A figure as NOTES.md defines it, in exact fractions. The leaks are in any one unit.
 fn plain_minutes(insides: [Int], room: Int, start: Int, hot_day: Int, leaks: (Int, Int)) -> Int {
   if start >= 800 { return 0 }
   var above = 0, below = 2 * (hot_day - start)
@@ -94,7 +95,7 @@ type Beginning = Celsius where 2 <= it <= 7
 type Start = Celsius where 2 <= it <= 9
 type Rise = Int where 1 <= it <= 60
 
-test "a figure agrees with the ticket's arithmetic" (
+test "a figure agrees with the same arithmetic in exact fractions" (
   beginning: Beginning,
   rises: List<Rise>,
   room: Celsius,

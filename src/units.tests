@@ -1,6 +1,6 @@
 import ./logs { Celsius, Rows }
 import ./testing/edits { repaired_at, with_frozen_inside, with_gap }
-import ./testing/simulated { Fridge, march_fridge, quiet_fridge }
+import ./testing/simulated { Fridge, finely_logged_fridge, quiet_fridge }
 import ./testing/times { hour, june }
 
 fn minutes_of(log: Log, room: HotRoom = 35) -> Int {
@@ -87,7 +87,7 @@ test "an outage that was better than predicted doesn't lengthen the holdover" {
 test "whenever its outage came, a probe that lags up to 20 minutes isn't promised too long" {
   set_time_limit(120s)
   fridge = Fridge {
-    ..march_fridge("A", days: 14, time_constant: each(15.0, 30.0, 60.0), outage_hours: 4),
+    ..finely_logged_fridge("A", days: 14, time_constant: each(15.0, 30.0, 60.0), outage_hours: 4),
     outages: [(240 + each(0..24), each(4, 8))],
     probe_minutes: each(10, 20),
   }
@@ -106,7 +106,7 @@ test "whatever is read in an outage's first half hour, the holdover isn't longer
 ) {
   set_time_limit(120s)
   fridge = Fridge {
-    ..march_fridge("A", days: 12, time_constant: F64(time_constant), outage_hours: 24),
+    ..finely_logged_fridge("A", days: 12, time_constant: F64(time_constant), outage_hours: 24),
     outage_leak_factor: F64(outage_leak) / 100.0,
   }
 

@@ -32,32 +32,34 @@ pub data Fridge {
   seed: Int = 1,
 }
 
-// A unit with no noise and no door openings, logged every half hour from 2026-06-01. Its power
+// No noise, no door openings, and a room that's warmest in the afternoon.
+const quiet = Fridge { warmest_hour: 15, is_door_used: false, noise: 0.0 }
+
+// A quiet unit that cools by 3 °C an hour, and is logged every half hour from 2026-06-01. Its power
 // fails at 10:00 on the third day.
 pub fn quiet_fridge(unit: Str, days: Int, outage_hours: Int) -> Fridge {
   Fridge {
+    ..quiet,
     unit,
     begins: june(1),
     days,
     cooling: 3.0,
-    warmest_hour: 15,
-    outages: [(58, outage_hours)],
-    is_door_used: false,
+    outages: [(2 * 24 + 10, outage_hours)],
     reading_minutes: 30,
-    noise: 0.0,
   }
 }
 
-// The same, but logged every 10 minutes from 2026-03-01. Its power fails at 07:00 on the 11th.
-pub fn march_fridge(unit: Str, days: Int, time_constant: F64, outage_hours: Int) -> Fridge {
+// A quiet unit that cools by 4 °C an hour, and is logged every 10 minutes from 2026-03-01. Its
+// power fails at 07:00 on the 11th day.
+pub fn finely_logged_fridge(unit: Str, days: Int, time_constant: F64, outage_hours: Int) -> Fridge {
   Fridge {
+    ..quiet,
     unit,
     days,
     time_constant,
-    warmest_hour: 15,
-    outages: [(247, outage_hours)],
-    is_door_used: false,
-    noise: 0.0,
+    cooling: 4.0,
+    outages: [(10 * 24 + 7, outage_hours)],
+    reading_minutes: 10,
   }
 }
 
