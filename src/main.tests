@@ -18,7 +18,13 @@ fn refusal(exit_code: u8, message: Str) -> CommandResult {
   CommandResult { exit_code, stderr: "holdover: {message}\n" }
 }
 
-fn printed(text: Str) -> CommandResult { CommandResult { stdout: "{text}\n" } }
+// Runs the tool on one file that has these units' lines, and expects just this report.
+fn expect_report(fleet: [Text], options: Str, report: Str) {
+  with_tool(() => {
+    write_file("log.csv", header + fleet.join(""))
+    expect run_command("log.csv {options}") == CommandResult { stdout: "{report}\n" }
+  })
+}
 
 test "the report ranks the units, and lists refusals and faults" with scenarios {
   var stuck = Fridge {}.rows()
@@ -33,9 +39,10 @@ test "the report ranks the units, and lists refusals and faults" with scenarios 
     to_csv("Rubavu", stuck),
     "Huye,2026-03-02 10:01,-127,25,off,closed\n",
   ]
-  with_tool(() => {
-    write_file("fleet.csv", header + fleet.join(""))
-    expect run_command("fleet.csv") == printed("""
+  expect_report(
+    fleet,
+    "",
+    """
       Cautious holdover in a 35 °C room, until the inside passes 8 °C
       Rank  Unit    Minutes    Holdover  Fitted up to  Outage checks
          1  Kirehe       92  1 h 32 min  2026-03-20    1 matched
@@ -48,13 +55,13 @@ test "the report ranks the units, and lists refusals and faults" with scenarios 
       Sensor faults
       Huye    missing or impossible values in 1 row from 2026-03-02 10:01 to 2026-03-02 10:01
       Rubavu  inside sensor stuck at 6.5 °C from 2026-03-20 14:00 to 2026-03-20 23:50, and still is
-      """)
-  })
+      """,
+  )
 }
 
 // A working unit's log, in which the rows from the given hour on have these temperatures.
 fn log_ending_with(first_hour: Int, inside: Str?, room: Str?) -> Text {
-  var text = copy header
+  var text = ""
   for line in Fridge {}.csv().lines() {
     var cells = line.split(',').map(cell => copy cell)
     if cells[1] >= local_time.format(hour(first_hour)) and not cells[2].is_empty() {
@@ -69,10 +76,11 @@ fn log_ending_with(first_hour: Int, inside: Str?, room: Str?) -> Text {
 }
 
 test "an inside sensor that's stuck while the room is blank is a fault" with scenarios {
-  with_tool(() => {
-    // The last whole reading, at 23:50, happens to be 4.4 too.
-    write_file("a.csv", log_ending_with(18 * 24, inside: "4.4", room: ""))
-    expect run_command("a.csv") == printed("""
+  // The last whole reading, at 23:50, happens to be 4.4 too.
+  expect_report(
+    [log_ending_with(18 * 24, inside: "4.4", room: "")],
+    "",
+    """
       No holdover promised (these may warm up sooner than any ranked unit)
       A  a sensor is still stuck
 
@@ -80,23 +88,24 @@ test "an inside sensor that's stuck while the room is blank is a fault" with sce
       A  inside sensor stuck at 4.4 °C from 2026-03-18 23:50 to 2026-03-20 23:50, and still is
       A  room sensor stuck with no usable value from 2026-03-19 00:00 to 2026-03-20 23:50, and still is
       A  missing or impossible values in 288 rows from 2026-03-19 00:00 to 2026-03-20 23:50
-      """)
-  })
+      """,
+  )
 }
 
 test "a probe that's lost for the last five days is a fault, and nothing is promised"
     with scenarios {
-  with_tool(() => {
-    write_file("a.csv", log_ending_with(15 * 24, inside: each("-127", "85", ""), room: none))
-    expect run_command("a.csv") == printed("""
+  expect_report(
+    [log_ending_with(15 * 24, inside: each("-127", "85", ""), room: none)],
+    "",
+    """
       No holdover promised (these may warm up sooner than any ranked unit)
       A  a sensor is still stuck
 
       Sensor faults
       A  inside sensor stuck with no usable value from 2026-03-16 00:00 to 2026-03-20 23:50, and still is
       A  missing or impossible values in 720 rows from 2026-03-16 00:00 to 2026-03-20 23:50
-      """)
-  })
+      """,
+  )
 }
 
 test "sensors that are all blank for the last five days are faults, and nothing is promised"
@@ -109,17 +118,18 @@ test "sensors that are all blank for the last five days are faults, and nothing 
   }
 
   rows.readings.retain(reading => reading.time < hour(15 * 24))
-  with_tool(() => {
-    write_file("a.csv", header + to_csv("A", rows) + blank_lines)
-    expect run_command("a.csv") == printed("""
+  expect_report(
+    [to_csv("A", rows), blank_lines],
+    "",
+    """
       No holdover promised (these may warm up sooner than any ranked unit)
       A  a sensor is still stuck
 
       Sensor faults
       A  inside sensor stuck with no usable value from 2026-03-16 00:00 to 2026-03-20 23:50, and still is
       A  room sensor stuck with no usable value from 2026-03-16 00:00 to 2026-03-20 23:50, and still is
-      """)
-  })
+      """,
+  )
 }
 
 // A unit whose leak is multiplied by `factor` for the last of its 14 days.
@@ -132,15 +142,16 @@ fn csv_with_last_day(unit: Str, factor: F64) -> Text {
 }
 
 test "a seal that failed yesterday is allowed for in full" with scenarios {
-  with_tool(() => {
-    // It would last 106 minutes.
-    write_file("log.csv", header + csv_with_last_day("Huye-1", 2.0))
-    expect run_command("log.csv") == printed("""
+  // It would last 106 minutes.
+  expect_report(
+    [csv_with_last_day("Huye-1", 2.0)],
+    "",
+    """
       Cautious holdover in a 35 °C room, until the inside passes 8 °C
       Rank  Unit    Minutes    Holdover  Fitted up to  Outage checks
          1  Huye-1       97  1 h 37 min  2026-06-14    1 matched
-      """)
-  })
+      """,
+  )
 }
 
 test "a last day only counts by itself if it leaks well above the fit" with scenarios {
@@ -149,16 +160,17 @@ test "a last day only counts by itself if it leaks well above the fit" with scen
     csv_with_last_day("Kirehe-1", 1.22),
     csv_with_last_day("Ngoma-1", 0.7),
   ]
-  with_tool(() => {
-    write_file("log.csv", header + fleet.join(""))
-    expect run_command("log.csv") == printed("""
+  expect_report(
+    fleet,
+    "",
+    """
       Cautious holdover in a 35 °C room, until the inside passes 8 °C
       Rank  Unit       Minutes    Holdover  Fitted up to  Outage checks
          1  Kirehe-1       159  2 h 39 min  2026-06-14    1 matched
          2  Gicumbi-1      183  3 h 03 min  2026-06-14    1 matched
          3  Ngoma-1        183  3 h 03 min  2026-06-14    1 matched
-      """)
-  })
+      """,
+  )
 }
 
 // The unit's log, with its inside sensor frozen between these times of day on 2026-06-03.
@@ -169,16 +181,17 @@ fn csv_with_freeze(fridge: Fridge, first: Duration, last: Duration) -> Text {
 test "a sensor that froze in the only outage is a fault, and nothing is promised" with scenarios {
   // It would last 132 minutes.
   fridge = Fridge { ..quiet_fridge("Rubavu-1", days: 7, outage_hours: 6), outage_leak_factor: 1.6 }
-  with_tool(() => {
-    write_file("log.csv", header + csv_with_freeze(fridge, 11.5h, 15.5h))
-    expect run_command("log.csv") == printed("""
+  expect_report(
+    [csv_with_freeze(fridge, 11.5h, 15.5h)],
+    "",
+    """
       No holdover promised (these may warm up sooner than any ranked unit)
       Rubavu-1  no outage showed enough undisturbed warming to check the model
 
       Sensor faults
       Rubavu-1  inside sensor stuck or held by ice at 6.6 °C from 2026-06-03 11:30 to 2026-06-03 15:30
-      """)
-  })
+      """,
+  )
 }
 
 test "a frozen sensor neither undoes another outage's match nor hides fast warming" with scenarios {
@@ -189,9 +202,10 @@ test "a frozen sensor neither undoes another outage's match nor hides fast warmi
 
   fast = Fridge { ..quiet_fridge("Rusizi-1", days: 7, outage_hours: 6), outage_leak_factor: 1.6 }
   fleet = [csv_with_freeze(twice, 12h, 15.5h), csv_with_freeze(fast, 11h, 13.5h)]
-  with_tool(() => {
-    write_file("log.csv", header + fleet.join(""))
-    expect run_command("log.csv") == printed("""
+  expect_report(
+    fleet,
+    "",
+    """
       Cautious holdover in a 35 °C room, until the inside passes 8 °C
       Rank  Unit       Minutes    Holdover  Fitted up to  Outage checks
          1  Musanze-1      188  3 h 08 min  2026-06-07    1 matched, 1 inconclusive
@@ -202,8 +216,8 @@ test "a frozen sensor neither undoes another outage's match nor hides fast warmi
       Sensor faults
       Musanze-1  inside sensor stuck or held by ice at 6.5 °C from 2026-06-03 12:00 to 2026-06-03 15:30
       Rusizi-1   inside sensor stuck or held by ice at 6.2 °C from 2026-06-03 11:00 to 2026-06-03 13:30
-      """)
-  })
+      """,
+  )
 }
 
 test "a coarse sensor on a unit that warms slowly isn't a fault" with scenarios {
@@ -214,14 +228,15 @@ test "a coarse sensor on a unit that warms slowly isn't a fault" with scenarios 
     inside_step: 0.5,
   }
 
-  with_tool(() => {
-    write_file("log.csv", header + fridge.csv())
-    expect run_command("log.csv") == printed("""
+  expect_report(
+    [fridge.csv()],
+    "",
+    """
       Cautious holdover in a 35 °C room, until the inside passes 8 °C
       Rank  Unit      Minutes     Holdover  Fitted up to  Outage checks
          1  Nyanza-1      672  11 h 12 min  2026-06-10    1 matched
-      """)
-  })
+      """,
+  )
 }
 
 test "a wait to restart after outages that left no rows doesn't put a good unit first"
@@ -247,35 +262,38 @@ test "a wait to restart after outages that left no rows doesn't put a good unit 
     cooling: 2.5,
   }
 
-  with_tool(() => {
-    write_file("log.csv", header + to_csv(good.unit, rows) + leaky.csv())
-    expect run_command("log.csv") == printed("""
+  expect_report(
+    [to_csv(good.unit, rows), leaky.csv()],
+    "",
+    """
       Cautious holdover in a 35 °C room, until the inside passes 8 °C
       Rank  Unit         Minutes    Holdover  Fitted up to  Outage checks
          1  Nyagatare-1       94  1 h 34 min  2026-06-07    1 matched
          2  Huye-2           364  6 h 04 min  2026-06-08    1 matched
-      """)
-  })
+      """,
+  )
 }
 
 test "worsening insulation is flagged, even with no holdover" with scenarios {
-  with_tool(() => {
-    // The true growth between the two fortnights is 22%. The sensor's noise accounts for the rest.
-    write_file("a.csv", header + Fridge { days: 28, final_leak_factor: 1.5, outages: [] }.csv())
-    expect run_command("a.csv") == printed("""
+  // The true growth between the two fortnights is 22%. The sensor's noise accounts for the rest.
+  expect_report(
+    [Fridge { days: 28, final_leak_factor: 1.5, outages: [] }.csv()],
+    "",
+    """
       No holdover promised (these may warm up sooner than any ranked unit)
       A  no recorded outage
 
       Insulation seems to be worsening
       A  leaks 24% more heat than from 2026-03-01 to 2026-03-14
-      """)
-  })
+      """,
+  )
 }
 
 test "the hot day can be changed, and the details show the model" with scenarios {
-  with_tool(() => {
-    write_file("a.csv", header + Fridge {}.csv())
-    expect run_command("a.csv --hot-day 43 --details") == printed("""
+  expect_report(
+    [Fridge {}.csv()],
+    "--hot-day 43 --details",
+    """
       Cautious holdover in a 43 °C room, until the inside passes 8 °C
       Rank  Unit  Minutes    Holdover  Fitted up to  Outage checks
          1  A         138  2 h 18 min  2026-03-20    1 matched
@@ -287,15 +305,8 @@ test "the hot day can be changed, and the details show the model" with scenarios
       Holdover assumes a time constant of 34.9 h, starting from 5.6 °C
       Outage                                Predicted rise  Actual rise  Check
       2026-03-11 00:00 to 2026-03-11 05:50          2.9 °C       3.0 °C  matched
-      """)
-  })
-}
-
-fn expect_report(fleet: [Text], options: Str, report: Str) {
-  with_tool(() => {
-    write_file("log.csv", header + fleet.join(""))
-    expect run_command("log.csv {options}") == printed(report)
-  })
+      """,
+  )
 }
 
 // A unit's hand-made log, with one outage on 2026-06-03.
