@@ -2,7 +2,7 @@
 import server/scenarios { CommandResult, run_command, start_command, write_file }
 import ./local_time
 import ./logs { Celsius, Rows }
-import ./testing/edits { with_frozen_inside, with_gap }
+import ./testing/edits { with_frozen_inside, with_gap, with_signal }
 import ./testing/hand_made { Outage, scripted_rows }
 import ./testing/simulated { Fridge, finely_logged_fridge, quiet_fridge, to_csv }
 import ./testing/times { hour, june }
@@ -27,11 +27,7 @@ fn expect_report(fleet: [Text], options: Str, report: Str) {
 }
 
 test "the report ranks the units, and lists refusals and faults" with scenarios {
-  var stuck = Fridge {}.rows()
-  for edit reading in stuck.readings {
-    if reading.time >= hour(470) { reading.inside = 6.5 }
-  }
-
+  stuck = with_signal(Fridge {}.rows(), :inside(6.5), hour(470), hour(480))
   fleet = [
     Fridge { unit: "Huye", time_constant: 80.0, outages: [(240, 8), (290, 1)] }.csv(),
     Fridge { unit: "Kirehe", time_constant: 20.0 }.csv(),
@@ -432,10 +428,8 @@ test "a leak that has doubled since the outage halves its figure" with scenarios
 }
 
 test "a unit that can't be measured keeps the model's reason" with scenarios {
-  var stuck = scripted_rows([Outage { day: 3, insides: held_by_ice(41) }])
-  for edit reading in stuck.readings {
-    if reading.time >= june(7) + 12h { reading.inside = 4.4 }
-  }
+  iced = scripted_rows([Outage { day: 3, insides: held_by_ice(41) }])
+  stuck = with_signal(iced, :inside(4.4), june(7) + 12h, june(8))
 
   // Its door is opened every hour for the last 8 days, so its fit is out of date.
   var busy = scripted_rows([Outage { day: 3, insides: rising(4.5, 0.4, 13) }], days: 15)

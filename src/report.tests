@@ -1,5 +1,5 @@
 import ./faults { Signal }
-import ./testing/edits { with_frozen_inside }
+import ./testing/edits { with_frozen_inside, with_signal }
 import ./testing/simulated { Fridge, quiet_fridge }
 import ./testing/times { hour }
 import ./units { Refusal }
@@ -49,11 +49,7 @@ test "a unit with no holdover is listed with its reason, and never ranked" {
 }
 
 test "a unit that has a holdover still has its past faults listed" {
-  var rows = Fridge {}.rows()
-  for edit reading in rows.readings {
-    if hour(24) <= reading.time <= hour(48) { reading.room = 30 }
-  }
-
+  rows = with_signal(Fridge {}.rows(), :room(30), hour(24), hour(48))
   lines = lines_of(units.rank([logs.Log("A", rows)], 35))
   expect lines[2].starts_with("1 A ")
   expect lines[3..] == [
@@ -110,10 +106,7 @@ test "frozen runs go in order, between the stuck sensors and the missing values"
     rows = with_frozen_inside(rows, first, last)
   }
 
-  for edit reading in rows.readings {
-    if hour(300) <= reading.time <= hour(324) { reading.room = 30 }
-  }
-
+  rows = with_signal(rows, :room(30), hour(300), hour(324))
   rows.unusable.push(logs.Row { time: hour(1) + 1m, inside: none, room: 24, compressor: :off })
   expect lines_of([units.assess(logs.Log("A", rows), 35)]).last_items(6) == [
     "Sensor faults",

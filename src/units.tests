@@ -1,5 +1,5 @@
 import ./logs { Celsius, Rows }
-import ./testing/edits { repaired_at, with_frozen_inside, with_gap }
+import ./testing/edits { repaired_at, with_frozen_inside, with_gap, with_signal, without }
 import ./testing/simulated { Fridge, finely_logged_fridge, quiet_fridge }
 import ./testing/times { hour, june }
 
@@ -19,11 +19,7 @@ fn true_minutes(leak: F64, room: F64) -> Int {
 }
 
 fn with_inside(take rows: Rows, inside: Celsius, first: Moment, last: Moment) -> Log {
-  for edit reading in rows.readings {
-    if first <= reading.time <= last { reading.inside = inside }
-  }
-
-  Log("A", rows)
+  Log("A", with_signal(rows, :inside(inside), first, last))
 }
 
 fn inside_at(log: Log, time: Moment) -> Celsius {
@@ -220,11 +216,7 @@ test "a unit whose weak compressor lets it pass 8 °C every day has no time left
 
 // The log's last 3 hours read this, with the door open.
 fn ending_open_at(inside: Celsius, take rows: Rows) -> Log {
-  for edit mark in rows.door_marks {
-    if mark.time >= hour(477) { mark.door = :open }
-  }
-
-  with_inside(rows, inside, hour(477), hour(480))
+  with_inside(with_signal(rows, :door(:open), hour(477), hour(480)), inside, hour(477), hour(480))
 }
 
 test "a warm end sets the start, unless that was already warmer" {
@@ -410,22 +402,14 @@ test "a compressor signal that's stuck is a fault, though the power fails every 
 
 test "a signal that's stuck at outage, while the unit goes on cooling, isn't a recorded outage" {
   (end, reason) = each((hour(480), Refusal.stuck_sensor), (hour(432), Refusal.unconfirmed))
-  var rows = Fridge { outages: [] }.rows()
-  for edit reading in rows.readings {
-    if hour(14 * 24) <= reading.time < end { reading.compressor = :outage }
-  }
-
+  rows = with_signal(Fridge { outages: [] }.rows(), :compressor(:outage), hour(14 * 24), end - 10m)
   assessment = assess(Log("A", rows), 35)
   expect assessment.outcome == :refused(reason)
   expect assessment.faults.map(fault => fault.signal) == [:compressor(:outage)]
 }
 
 test "an outage that the room sensor missed was still recorded" {
-  var rows = Fridge {}.rows()
-  rows.unusable = rows.readings
-    .filter(reading => reading.compressor == :outage)
-    .map(reading => logs.Row { ..reading.row(), room: none })
-  rows.readings.retain(reading => reading.compressor != :outage)
+  rows = without(Fridge {}.rows(), :room, time => hour(240) <= time < hour(246))
   expect assess(Log("A", rows), 35).outcome == :refused(:unconfirmed)
 }
 
@@ -477,12 +461,7 @@ test "wild readings never stop the assessment or give a negative holdover" (
 }
 
 test "a unit whose probe was lost for days and came back has its holdover" {
-  var rows = Fridge {}.rows()
-  rows.unusable = rows.readings
-    .filter(reading => hour(300) <= reading.time < hour(420))
-    .map(reading => logs.Row { ..reading.row(), inside: none })
-  rows.readings.retain(reading => not (hour(300) <= reading.time < hour(420)))
-  log = Log("A", rows)
+  log = Log("A", without(Fridge {}.rows(), :inside, time => hour(300) <= time < hour(420)))
   expect assess(log, 35).faults.map(fault => fault.signal) == [:missing(:inside)]
   expect minutes_of(log) <= true_minutes(1.0 / 40.0, 35.0)
 }
