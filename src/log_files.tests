@@ -1,6 +1,5 @@
 import tasks
-
-const header = "unit,time,inside_c,room_c,compressor,door\n"
+import ./testing/csv_lines { header }
 
 fn read_logs(text: [u8]) -> List<Log> {
   var fleet = Fleet(), file = csv.named_line_reader(',')

@@ -1,13 +1,11 @@
 // These tests run the real main on a simulated machine.
 import server/scenarios { CommandResult, run_command, start_command, write_file }
-import ./local_time
 import ./logs { Celsius, Rows }
-import ./testing/edits { with_frozen_inside, with_gap, with_signal }
+import ./testing/csv_lines { header, to_csv }
+import ./testing/edits { with_frozen_inside, with_gap, with_signal, without }
 import ./testing/hand_made { Outage, scripted_rows }
-import ./testing/simulated { Fridge, finely_logged_fridge, quiet_fridge, to_csv }
+import ./testing/simulated { Fridge, finely_logged_fridge, quiet_fridge }
 import ./testing/times { hour, june }
-
-const header = "unit,time,inside_c,room_c,compressor,door\n"
 
 fn with_tool(scene: fn()) {
   log = header + "A,2026-03-01 10:00,4,25,on,closed\n"
@@ -55,26 +53,11 @@ test "the report ranks the units, and lists refusals and faults" with scenarios 
   )
 }
 
-// A working unit's log, in which the rows from the given hour on have these temperatures.
-fn log_ending_with(first_hour: Int, inside: Str?, room: Str?) -> Text {
-  var text = ""
-  for line in Fridge {}.csv().lines() {
-    var cells = line.split(',').map(cell => copy cell)
-    if cells[1] >= local_time.format(hour(first_hour)) and not cells[2].is_empty() {
-      if inside is some(value) { cells[2] = value }
-      if room is some(value) { cells[3] = value }
-    }
-
-    text.add("{cells.join(",")}\n")
-  }
-
-  text
-}
-
 test "an inside sensor that's stuck while the room is blank is a fault" with scenarios {
   // The last whole reading, at 23:50, happens to be 4.4 too.
+  stuck = with_signal(Fridge {}.rows(), :inside(4.4), hour(18 * 24), hour(20 * 24))
   expect_report(
-    [log_ending_with(18 * 24, inside: "4.4", room: "")],
+    [to_csv("A", without(stuck, :room, time => time >= hour(18 * 24)))],
     "",
     """
       No holdover promised (these may warm up sooner than any ranked unit)
@@ -90,8 +73,9 @@ test "an inside sensor that's stuck while the room is blank is a fault" with sce
 
 test "a probe that's lost for the last five days is a fault, and nothing is promised"
     with scenarios {
+  rows = without(Fridge {}.rows(), :inside, time => time >= hour(15 * 24))
   expect_report(
-    [log_ending_with(15 * 24, inside: each("-127", "85", ""), room: none)],
+    [to_csv("A", rows, lost: each("-127", "85", ""))],
     "",
     """
       No holdover promised (these may warm up sooner than any ranked unit)
@@ -106,16 +90,11 @@ test "a probe that's lost for the last five days is a fault, and nothing is prom
 
 test "sensors that are all blank for the last five days are faults, and nothing is promised"
     with scenarios {
-  var rows = Fridge {}.rows(), blank_lines = ""
-  for reading in rows.readings {
-    if reading.time >= hour(15 * 24) {
-      blank_lines.add("A,{local_time.format(reading.time)},,,,closed\n")
-    }
-  }
-
+  // The door's marks go on, so every row from then on has nothing else.
+  var rows = Fridge {}.rows()
   rows.readings.retain(reading => reading.time < hour(15 * 24))
   expect_report(
-    [to_csv("A", rows), blank_lines],
+    [to_csv("A", rows)],
     "",
     """
       No holdover promised (these may warm up sooner than any ranked unit)
@@ -664,8 +643,8 @@ test "an outage that's under way counts from the later of two repairs" with scen
 
 test "no fault or insulation flag comes from before a repair" with scenarios {
   outages = [Outage { day: 9, insides: rising(4.5, 0.47, 7) }]
-  text = to_csv("Kirehe-1", scripted_rows(outages, days: 12, leak_doubles_at: june(7) - 30m))
-  fleet = [text.replace("2026-06-02 01:00,5.00,", "2026-06-02 01:00,,")]
+  rows = scripted_rows(outages, days: 12, leak_doubles_at: june(7) - 30m)
+  fleet = [to_csv("Kirehe-1", without(rows, :inside, time => time == june(2) + 1h))]
   with_tool(() => {
     write_file("log.csv", header + fleet[0])
     before = run_command("log.csv").stdout
@@ -768,20 +747,27 @@ fn uncooled(count: Int) -> List<Celsius> {
 }
 
 test "a unit that's already warm has no time left, whatever else its rows say" with scenarios {
-  var trips = rows_ending_in(uncooled(72)), unpowered = rows_ending_in(uncooled(72))
-  first = trips.readings.size - 72
-  for at in first + 2..first + 72 by 3 { trips.readings[at].compressor = :off }
-  for edit reading in unpowered.readings[first..] { reading.compressor = :outage }
+  // Nothing cools these units from noon on the 6th, or from noon on the 7th if the door is opened.
+  failed = june(6) + 12h
+  warm = rows_ending_in(uncooled(72))
+  unpowered = with_signal(warm, :compressor(:outage), failed, june(8))
+  blanks = without(warm, :room, time => time > failed and (time - failed) / 30m % 4 == 3)
+
+  var trips = copy warm
+  for edit reading in trips.readings {
+    if reading.time > failed and (reading.time - failed) / 30m % 3 == 2 {
+      reading.compressor = :off
+    }
+  }
 
   var opened = rows_ending_in(uncooled(24))
-  for at in first + 49..first + 72 by 3 { opened.door_marks[at].door = :open }
-
-  var blanks = to_csv("Blanks", rows_ending_in(uncooled(72))).lines().map(line => "{line}\n")
-  for at in first + 3..first + 72 by 4 { blanks[at] = blanks[at].replace(",24.10,", ",,") }
+  for edit mark in opened.door_marks {
+    if mark.time > june(7) + 12h and (mark.time - failed) / 30m % 3 == 1 { mark.door = :open }
+  }
 
   fleet = [
     to_csv("Trips", trips),
-    blanks.join(""),
+    to_csv("Blanks", blanks),
     to_csv("Opened", opened),
     to_csv("Unpowered", unpowered),
     to_csv("Sound", rows_ending_in([])),
@@ -807,14 +793,19 @@ test "a unit that's already warm has no time left, whatever else its rows say" w
 test "a warm end takes 2 hours above 8 °C, skips blanks, and counts a gap as an hour"
     with scenarios {
   gap = rows_ending_in([9.6, 9, 9, 9, 9, 9, 9.2, 8.8])
-  skipped = to_csv("Skipped", rows_ending_in([9.6, 9.2, 60, 8.8, 8.4, 70]))
+  shorter = rows_ending_in([4.1, 8, 9.6, 9.2, 8.8, 8.4])
+
+  // This unit's probe is lost at 22:00, and its last inside value is blank.
+  var skipped = rows_ending_in([9.6, 9.2, 9, 8.8, 8.4, 8.2])
+  skipped = without(skipped, :inside, time => time == june(7) + 22h)
+  skipped = with_gap(skipped, june(7) + 23.5h, june(8))
   fleet = [
     to_csv("Two-hours", rows_ending_in([9.6, 9.2, 8.8, 8.4, 8.01])),
-    to_csv("Shorter", rows_ending_in([4.1, 8, 9.6, 9.2, 8.8, 8.4]))
-      .replace(",8.00,24.10,on", ",8.00,24.10,off"),
+    to_csv("Shorter", with_signal(shorter, :compressor(:off), june(7) + 21.5h, june(7) + 21.5h)),
     to_csv("Back-at-8", rows_ending_in([10, 9.6, 9.2, 8.8, 8.4, 8])),
     to_csv("Gap", with_gap(gap, june(7) + 20.5h, june(7) + 23h)),
-    skipped.replace(",60.00,", ",-127,").replace(",70.00,", ",,"),
+    to_csv("Skipped", skipped, lost: "-127"),
+    "Skipped,2026-06-07 23:30,,24.1,on,closed\n",
   ]
   expect_report(
     fleet,

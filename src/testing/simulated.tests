@@ -2,8 +2,8 @@
 // and shares no code with the model.
 import math
 import random
-import ../local_time
 import ../logs { Celsius, Compressor, DoorMark, Log, Reading, Rows }
+import ./csv_lines { to_csv }
 import ./times { hour, june }
 
 pub data Fridge {
@@ -127,19 +127,5 @@ pub fn Fridge.rows(self) -> Rows {
 }
 
 pub fn Fridge.log(self) -> Log { Log(@unit, @rows()) }
-
-// The rows as lines of a CSV log, with no header.
-pub fn to_csv(unit: Str, rows: Rows) -> Text {
-  var text = ""
-  for r in rows.readings {
-    text.add("{unit},{local_time.format(r.time)},{r.inside},{r.room},{r.compressor},closed\n")
-  }
-
-  for mark in rows.door_marks {
-    if mark.door == :open { text.add("{unit},{local_time.format(mark.time)},,,,open\n") }
-  }
-
-  text
-}
 
 pub fn Fridge.csv(self) -> Text { to_csv(@unit, @rows()) }
