@@ -3,21 +3,23 @@ import server/scenarios { CommandResult, run_command, start_command, write_file 
 import ./logs { Celsius, Rows }
 import ./testing/csv_lines { header, to_csv }
 import ./testing/edits { with_frozen_inside, with_gap, with_signal, without }
-import ./testing/hand_made { Outage, scripted_rows }
+import ./testing/hand_made {
+  Outage, csv_with_outage, held_by_ice, repeating, rising, scripted_rows,
+}
 import ./testing/simulated { Fridge, finely_logged_fridge, quiet_fridge }
 import ./testing/times { hour, june }
 
-fn with_tool(scene: fn()) {
+pub fn with_tool(scene: fn()) {
   log = header + "A,2026-03-01 10:00,4,25,on,closed\n"
   scenarios.run(main, autostart: false, files: [("one.csv", log)], scene)
 }
 
-fn refusal(exit_code: u8, message: Str) -> CommandResult {
+pub fn refusal(exit_code: u8, message: Str) -> CommandResult {
   CommandResult { exit_code, stderr: "holdover: {message}\n" }
 }
 
 // Runs the tool on one file that has these units' lines, and expects just this report.
-fn expect_report(fleet: [Text], options: Str, report: Str) {
+pub fn expect_report(fleet: [Text], options: Str, report: Str) {
   with_tool(() => {
     write_file("log.csv", header + fleet.join(""))
     expect run_command("log.csv {options}") == CommandResult { stdout: "{report}\n" }
@@ -283,21 +285,6 @@ test "the hot day can be changed, and the details show the model" with scenarios
       """,
   )
 }
-
-// A unit's hand-made log, with one outage on 2026-06-03.
-fn csv_with_outage(unit: Str, insides: [Celsius]) -> Text {
-  to_csv(unit, scripted_rows([Outage { day: 3, insides }]))
-}
-
-fn rising(first: Celsius, step: Celsius, count: Int) -> List<Celsius> {
-  List.filled_by(count, n => Celsius(first + step * n))
-}
-
-fn repeating(cycle: [Celsius], count: Int) -> List<Celsius> {
-  List.filled_by(count, n => cycle[n % cycle.size])
-}
-
-fn held_by_ice(count: Int) -> List<Celsius> { repeating([5, 5.1, 5.2, 5.1], count) }
 
 test "measuring ranks units that the model refuses, and says on what basis" with scenarios {
   fleet = [

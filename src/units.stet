@@ -257,7 +257,7 @@ pub fn Assessment.minutes(self) -> Int? {
   }
 }
 
-fn assess_as_asked(log: Log, room: HotRoom, is_measuring: Bool) -> Assessment {
+pub fn assess_as_asked(log: Log, room: HotRoom, is_measuring: Bool) -> Assessment {
   if is_measuring { assess_measured(log, room) } else { assess(log, room) }
 }
 

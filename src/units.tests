@@ -2,34 +2,14 @@ import ./logs { Celsius, Rows }
 import ./testing/edits { repaired_at, with_frozen_inside, with_gap, with_signal, without }
 import ./testing/simulated { Fridge, finely_logged_fridge, quiet_fridge }
 import ./testing/times { hour, june }
-
-fn minutes_of(log: Log, room: HotRoom = 35) -> Int {
-  assess(log, room).minutes() else panic("it should have a holdover")
-}
-
-// Cuts the power at the top of the thermostat's cycle, and waits for the inside to pass 8 °C.
-fn true_minutes(leak: F64, room: F64) -> Int {
-  var inside = 5.5, seconds = 0
-  while inside <= 8.0 {
-    inside += leak * (room - inside) / 3600.0
-    seconds += 1
-  }
-
-  seconds / 60
-}
-
-fn with_inside(take rows: Rows, inside: Celsius, first: Moment, last: Moment) -> Log {
-  Log("A", with_signal(rows, :inside(inside), first, last))
+import ./testing/truth {
+  DaysAgo, Jump, OutageHour, OutageHours, OutageLeak, Percent, Room, TimeConstant, minutes_of,
+  true_minutes,
 }
 
 fn inside_at(log: Log, time: Moment) -> Celsius {
   log.readings.first_where(one => one.time == time)?.inside else panic("there's such a reading")
 }
-
-type TimeConstant = Int where 12 <= it <= 120
-type Percent = Int where 70 <= it <= 200
-type Room = Int where 25 <= it <= 45
-type OutageHour = Int where 0 <= it <= 18 * 24
 
 test "holdover is never longer than the truth, nor uselessly short" (
   time_constant: TimeConstant,
@@ -120,8 +100,6 @@ test "a seal that failed three days ago shortens the holdover, and is flagged" {
   expect assess(log, 35).worsening is not none
 }
 
-type DaysAgo = Int where 1 <= it <= 14
-
 test "a seal that failed a day or more ago is allowed for" (
   time_constant: TimeConstant,
   days_ago: DaysAgo,
@@ -140,8 +118,6 @@ test "a seal that failed a day or more ago is allowed for" (
   promised = minutes_of(fridge.log(), logs.Hundredths.units(room * 100))
   expect promised <= true_minutes(2.0 / fridge.time_constant, F64(room))
 }
-
-type Jump = Int where 125 <= it <= 300
 
 test "however far the leak jumped yesterday, the holdover isn't longer than the truth" (
   time_constant: TimeConstant,
@@ -216,7 +192,8 @@ test "a unit whose weak compressor lets it pass 8 °C every day has no time left
 
 // The log's last 3 hours read this, with the door open.
 fn ending_open_at(inside: Celsius, take rows: Rows) -> Log {
-  with_inside(with_signal(rows, :door(:open), hour(477), hour(480)), inside, hour(477), hour(480))
+  opened = with_signal(rows, :door(:open), hour(477), hour(480))
+  Log("A", with_signal(opened, :inside(inside), hour(477), hour(480)))
 }
 
 test "a warm end sets the start, unless that was already warmer" {
@@ -296,7 +273,6 @@ test "a compressor that waits to restart after an outage doesn't put a good unit
 }
 
 type HourOfDay = Int where 0 <= it <= 23
-type OutageHours = Int where 8 <= it <= 24
 
 // A unit that's still too warm for its log's last 2 hours, which is 13 readings, is the exception.
 fn expect_start_at_top_of_cycle(log: Log) {
@@ -363,7 +339,8 @@ test "each reason for promising nothing" {
 }
 
 test "a sensor that's still stuck is a fault, and nothing is promised" {
-  assessment = assess(with_inside(Fridge {}.rows(), 4.55, hour(470), hour(480)), 35)
+  log = Log("A", with_signal(Fridge {}.rows(), :inside(4.55), hour(470), hour(480)))
+  assessment = assess(log, 35)
   expect assessment.faults.map(fault => fault.signal) == [:inside(4.55)]
   expect assessment.outcome == :refused(:stuck_sensor)
 }
@@ -371,7 +348,8 @@ test "a sensor that's still stuck is a fault, and nothing is promised" {
 test "a sensor that was stuck through the only outage doesn't pass for a cold unit" {
   // The second spell is too short to be reported.
   (first, last) = each((hour(230), hour(250)), (hour(240) + 10m, hour(246)))
-  assessment = assess(with_inside(Fridge {}.rows(), 4.55, first, last), 35)
+  log = Log("A", with_signal(Fridge {}.rows(), :inside(4.55), first, last))
+  assessment = assess(log, 35)
   expect assessment.outcome == :refused(:unconfirmed)
 }
 
@@ -384,7 +362,7 @@ test "a sensor that freezes for the last 90 minutes of a short outage isn't noti
 }
 
 test "a sensor that was stuck for days and recovered doesn't lengthen the holdover" {
-  log = with_inside(Fridge {}.rows(), 4.55, hour(300), hour(420))
+  log = Log("A", with_signal(Fridge {}.rows(), :inside(4.55), hour(300), hour(420)))
   expect assess(log, 35).faults.size == 1
   expect minutes_of(log) <= true_minutes(1.0 / 40.0, 35.0)
 }
@@ -466,8 +444,6 @@ test "a unit whose probe was lost for days and came back has its holdover" {
   expect minutes_of(log) <= true_minutes(1.0 / 40.0, 35.0)
 }
 
-type OutageLeak = Int where 10 <= it <= 300
-
 test "however its outages differ from the model, measuring stays between the model and the truth" (
   time_constant: TimeConstant,
   outage_leak: OutageLeak,
@@ -537,7 +513,7 @@ test "a unit with no fit, an old fit or a stuck sensor can't be measured" {
   log = each(
     Fridge { days: 4, outages: [(24, 6)] }.log(),
     Fridge { outages: [(5 * 24, 16 * 24)] }.log(),
-    with_inside(Fridge {}.rows(), 4.55, hour(470), hour(480)),
+    Log("A", with_signal(Fridge {}.rows(), :inside(4.55), hour(470), hour(480))),
   )
   one = assess_measured(log, 35)
   expect one.baseline is none and one.outcome is :refused(_)
@@ -546,7 +522,7 @@ test "a unit with no fit, an old fit or a stuck sensor can't be measured" {
 
 test "a sensor that stuck in the only outage isn't measured as still cold" {
   (first, last) = each((hour(230), hour(250)), (hour(240) + 10m, hour(246)))
-  log = with_inside(Fridge {}.rows(), 4.55, first, last)
+  log = Log("A", with_signal(Fridge {}.rows(), :inside(4.55), first, last))
   expect assess_measured(log, 35).outcome == :refused(:unconfirmed)
 }
 
@@ -585,7 +561,7 @@ test "a row with a missing value only counts, as a fault or an outage, from the 
 test "a sensor that stays stuck after a repair doesn't pass for a unit that stays cold" {
   // It sticks for a day before the repair, and for the first 5 hours of an outage after it.
   rows = Fridge { is_door_used: false }.rows()
-  log = repaired_at(hour(240), with_inside(rows, 4.55, hour(216), hour(245)))
+  log = repaired_at(hour(240), Log("A", with_signal(rows, :inside(4.55), hour(216), hour(245))))
   one = assess_measured(log, 35)
   expect one.outcome == :refused(:unconfirmed)
   expect one.faults.map(fault => (fault.first, fault.last)) == [(hour(216), hour(245))]

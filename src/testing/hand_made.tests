@@ -1,5 +1,6 @@
 // Logs with no noise, whose readings are chosen so that a result can be worked out by hand.
 import ../logs { Celsius, Compressor, DoorMark, Reading, Rows }
+import ./csv_lines { to_csv }
 import ./times { hour, june }
 
 // The inside readings of an outage that begins at 06:00 on this day of June 2026.
@@ -37,6 +38,21 @@ pub fn scripted_rows(
 
   rows
 }
+
+// A unit's lines of CSV, with one outage on 2026-06-03.
+pub fn csv_with_outage(unit: Str, insides: [Celsius]) -> Text {
+  to_csv(unit, scripted_rows([Outage { day: 3, insides }]))
+}
+
+pub fn rising(first: Celsius, step: Celsius, count: Int) -> List<Celsius> {
+  List.filled_by(count, n => Celsius(first + step * n))
+}
+
+pub fn repeating(cycle: [Celsius], count: Int) -> List<Celsius> {
+  List.filled_by(count, n => cycle[n % cycle.size])
+}
+
+pub fn held_by_ice(count: Int) -> List<Celsius> { repeating([5, 5.1, 5.2, 5.1], count) }
 
 // Evenly spaced readings with these inside values. By default they're an outage's.
 pub fn readings_of(
