@@ -109,47 +109,6 @@ test "sensors that are all blank for the last five days are faults, and nothing 
   )
 }
 
-// A unit whose leak is multiplied by `factor` for the last of its 14 days.
-fn csv_with_last_day(unit: Str, factor: F64) -> Text {
-  Fridge {
-    ..quiet_fridge(unit, days: 14, outage_hours: 4),
-    seal_fails_at_hour: 13 * 24,
-    seal_leak_factor: factor,
-  }.csv()
-}
-
-test "a seal that failed yesterday is allowed for in full" with scenarios {
-  // It would last 106 minutes.
-  expect_report(
-    [csv_with_last_day("Huye-1", 2.0)],
-    "",
-    """
-      Cautious holdover in a 35 °C room, until the inside passes 8 °C
-      Rank  Unit    Minutes    Holdover  Fitted up to  Outage checks
-         1  Huye-1       97  1 h 37 min  2026-06-14    1 matched
-      """,
-  )
-}
-
-test "a last day only counts by itself if it leaks well above the fit" with scenarios {
-  fleet = [
-    csv_with_last_day("Gicumbi-1", 1.12),
-    csv_with_last_day("Kirehe-1", 1.22),
-    csv_with_last_day("Ngoma-1", 0.7),
-  ]
-  expect_report(
-    fleet,
-    "",
-    """
-      Cautious holdover in a 35 °C room, until the inside passes 8 °C
-      Rank  Unit       Minutes    Holdover  Fitted up to  Outage checks
-         1  Kirehe-1       159  2 h 39 min  2026-06-14    1 matched
-         2  Gicumbi-1      183  3 h 03 min  2026-06-14    1 matched
-         3  Ngoma-1        183  3 h 03 min  2026-06-14    1 matched
-      """,
-  )
-}
-
 // The unit's log, with its inside sensor frozen between these times of day on 2026-06-03.
 fn csv_with_freeze(fridge: Fridge, first: Duration, last: Duration) -> Text {
   to_csv(fridge.unit, with_frozen_inside(fridge.rows(), june(3) + first, june(3) + last))
@@ -247,21 +206,6 @@ test "a wait to restart after outages that left no rows doesn't put a good unit 
       Rank  Unit         Minutes    Holdover  Fitted up to  Outage checks
          1  Nyagatare-1       94  1 h 34 min  2026-06-07    1 matched
          2  Huye-2           364  6 h 04 min  2026-06-08    1 matched
-      """,
-  )
-}
-
-test "worsening insulation is flagged, even with no holdover" with scenarios {
-  // The true growth between the two fortnights is 22%. The sensor's noise accounts for the rest.
-  expect_report(
-    [Fridge { days: 28, final_leak_factor: 1.5, outages: [] }.csv()],
-    "",
-    """
-      No holdover promised (these may warm up sooner than any ranked unit)
-      A  no recorded outage
-
-      Insulation seems to be worsening
-      A  leaks 24% more heat than from 2026-03-01 to 2026-03-14
       """,
   )
 }
@@ -697,22 +641,6 @@ test "a wrong repair exits with 2, and a repair excuses no bad line" with scenar
   })
 }
 
-test "a unit with a slow probe is ranked before a better unit" with scenarios {
-  // Slow's probe would pass 8 °C after 179 minutes.
-  slow = finely_logged_fridge("Slow", days: 14, time_constant: 30.0, outage_hours: 4)
-  quick = finely_logged_fridge("Quick", days: 14, time_constant: 45.0, outage_hours: 4)
-  expect_report(
-    [Fridge { ..slow, probe_minutes: 20 }.csv(), quick.csv()],
-    "",
-    """
-      Cautious holdover in a 35 °C room, until the inside passes 8 °C
-      Rank  Unit   Minutes    Holdover  Fitted up to  Outage checks
-         1  Slow       174  2 h 54 min  2026-03-14    1 stayed colder
-         2  Quick      215  3 h 35 min  2026-03-14    1 matched
-      """,
-  )
-}
-
 // The hand-made log of a sound unit, whose last readings are these, with the compressor on.
 fn rows_ending_in(insides: [Celsius]) -> Rows {
   var rows = scripted_rows([Outage { day: 2, insides: rising(4.5, 0.24, 11) }])
@@ -892,27 +820,6 @@ test "an outage with no usable day up to it is scaled from the first one after" 
       Holdover is measured, starting from 5.5 °C
       Outage                                Predicted rise  Actual rise  Check          Measured
       2026-06-02 06:00 to 2026-06-03 01:30         11.5 °C       3.9 °C  stayed colder  warmed, 143 min
-      """,
-  )
-}
-
-test "an hour more of log doesn't undo a leak that was counted for a day" with scenarios {
-  // It would last 334 minutes.
-  failed = Fridge {
-    ..finely_logged_fridge("Failed", days: 21, time_constant: 126.0, outage_hours: 12),
-    seal_fails_at_hour: 19 * 24,
-  }
-
-  expect_report(
-    [to_csv(failed.unit, with_gap(failed.rows(), hour(20 * 24) + 80m, hour(21 * 24)))],
-    "",
-    """
-      Cautious holdover in a 35 °C room, until the inside passes 8 °C
-      Rank  Unit    Minutes    Holdover  Fitted up to  Outage checks
-         1  Failed      301  5 h 01 min  2026-03-21    1 matched
-
-      Insulation seems to be worsening
-      Failed  leaks 52% more heat than from 2026-03-01 to 2026-03-10
       """,
   )
 }

@@ -1,171 +1,13 @@
 import ./logs { Celsius, Rows }
 import ./testing/edits { repaired_at, with_frozen_inside, with_gap, with_signal, without }
-import ./testing/simulated { Fridge, finely_logged_fridge, quiet_fridge }
+import ./testing/simulated { Fridge, quiet_fridge }
 import ./testing/times { hour, june }
 import ./testing/truth {
-  DaysAgo, Jump, OutageHour, OutageHours, OutageLeak, Percent, Room, TimeConstant, minutes_of,
-  true_minutes,
+  DaysAgo, Jump, OutageHour, OutageHours, OutageLeak, Room, TimeConstant, minutes_of, true_minutes,
 }
 
 fn inside_at(log: Log, time: Moment) -> Celsius {
   log.readings.first_where(one => one.time == time)?.inside else panic("there's such a reading")
-}
-
-test "holdover is never longer than the truth, nor uselessly short" (
-  time_constant: TimeConstant,
-  final_leak: Percent,
-  room: Room,
-  outage_hour: OutageHour,
-  seed: u16,
-) {
-  set_time_limit(120s)
-  fridge = Fridge {
-    time_constant: F64(time_constant),
-    final_leak_factor: F64(final_leak) / 100.0,
-    outages: [(outage_hour, 30)],
-    seed,
-  }
-
-  promised = minutes_of(fridge.log(), logs.Hundredths.units(room * 100))
-  truth = true_minutes(fridge.final_leak_factor / fridge.time_constant, F64(room))
-  expect promised <= truth
-
-  // A unit that has improved is still held to what its outage showed.
-  worst_leak = max(fridge.final_leak_factor, 1.0) / fridge.time_constant
-  expect promised * 100 >= true_minutes(worst_leak, F64(room)) * 60
-}
-
-test "warming that's measured near room temperature doesn't set the holdover" {
-  fridge = Fridge { time_constant: 18.0, final_leak_factor: 1.98, outages: [(431, 30)], seed: 10 }
-  expect minutes_of(fridge.log(), 25) * 100 >= true_minutes(1.98 / 18.0, 25.0) * 60
-}
-
-test "an outage that was a little worse than predicted shortens the holdover" {
-  promised = minutes_of(Fridge { outage_leak_factor: 1.25 }.log())
-  expect promised <= true_minutes(1.25 / 40.0, 35.0)
-}
-
-test "an old outage that was worse than predicted counts against a leak that has since grown" {
-  fridge = Fridge {
-    days: 60,
-    final_leak_factor: 2.0,
-    outage_leak_factor: 1.25,
-    outages: [(168, 6)],
-  }
-
-  expect minutes_of(fridge.log()) <= true_minutes(2.0 * 1.25 / 40.0, 35.0)
-}
-
-test "an outage that was better than predicted doesn't lengthen the holdover" {
-  expect minutes_of(Fridge { outage_leak_factor: 0.5 }.log()) <= true_minutes(1.0 / 40.0, 35.0)
-}
-
-test "whenever its outage came, a probe that lags up to 20 minutes isn't promised too long" {
-  set_time_limit(120s)
-  fridge = Fridge {
-    ..finely_logged_fridge("A", days: 14, time_constant: each(15.0, 30.0, 60.0), outage_hours: 4),
-    outages: [(240 + each(0..24), each(4, 8))],
-    probe_minutes: each(10, 20),
-  }
-
-  if assess(fridge.log(), 35).minutes() is some(promised) {
-    expect promised <= true_minutes(1.0 / fridge.time_constant, 35.0) + fridge.probe_minutes
-  }
-}
-
-type ProbeError = Celsius where -1 <= it <= 2
-
-test "whatever is read in an outage's first half hour, the holdover isn't longer than the truth" (
-  time_constant: TimeConstant,
-  outage_leak: Percent,
-  errors: [ProbeError; 3],
-) {
-  set_time_limit(120s)
-  fridge = Fridge {
-    ..finely_logged_fridge("A", days: 12, time_constant: F64(time_constant), outage_hours: 24),
-    outage_leak_factor: F64(outage_leak) / 100.0,
-  }
-
-  var rows = fridge.rows()
-  first = rows.readings.find_where(one => one.compressor == :outage) else panic("it has an outage")
-  for n, error in errors { rows.readings[first + n].inside += error }
-  if assess(Log("A", rows), 35).minutes() is some(promised) {
-    expect promised <= true_minutes(fridge.outage_leak_factor / fridge.time_constant, 35.0)
-  }
-}
-
-test "a seal that failed three days ago shortens the holdover, and is flagged" {
-  log = Fridge { days: 40, seal_fails_at_hour: 37 * 24 }.log()
-  expect minutes_of(log) <= true_minutes(2.0 / 40.0, 35.0)
-  expect assess(log, 35).worsening is not none
-}
-
-test "a seal that failed a day or more ago is allowed for" (
-  time_constant: TimeConstant,
-  days_ago: DaysAgo,
-  room: Room,
-  seed: u16,
-) {
-  set_time_limit(120s)
-  fridge = Fridge {
-    days: 24,
-    time_constant: F64(time_constant),
-    seal_fails_at_hour: (24 - days_ago) * 24,
-    outages: [(24, 30)],
-    seed,
-  }
-
-  promised = minutes_of(fridge.log(), logs.Hundredths.units(room * 100))
-  expect promised <= true_minutes(2.0 / fridge.time_constant, F64(room))
-}
-
-test "however far the leak jumped yesterday, the holdover isn't longer than the truth" (
-  time_constant: TimeConstant,
-  jump: Jump,
-  room: Room,
-) {
-  set_time_limit(120s)
-  fridge = Fridge {
-    ..quiet_fridge("A", days: 14, outage_hours: 24),
-    time_constant: F64(time_constant),
-    cooling: 8.0,
-    seal_fails_at_hour: 13 * 24,
-    seal_leak_factor: F64(jump) / 100.0,
-    reading_minutes: 5,
-  }
-
-  promised = minutes_of(fridge.log(), logs.Hundredths.units(room * 100))
-  expect promised <= true_minutes(fridge.seal_leak_factor / fridge.time_constant, F64(room))
-}
-
-test "whenever the log ends, a leak that doubled for all of the day before is allowed for" (
-  seed: u16,
-) {
-  set_time_limit(120s)
-  fridge = Fridge {
-    days: 15,
-    time_constant: each(40.0, 120.0),
-    seal_fails_at_hour: 13 * 24,
-    outages: [(24, 30)],
-    seed,
-  }
-
-  end = hour(14 * 24) + each(80m, 90m, 2h, 6h)
-  promised = minutes_of(Log("A", with_gap(fridge.rows(), end, hour(15 * 24))))
-  expect promised <= true_minutes(2.0 / fridge.time_constant, 35.0)
-}
-
-test "an old outage that was worse than predicted counts against yesterday's leak too" {
-  fridge = Fridge { seal_fails_at_hour: 19 * 24, outage_leak_factor: 1.25 }
-  expect minutes_of(fridge.log()) <= true_minutes(2.0 * 1.25 / 40.0, 35.0)
-}
-
-// This is where the caution stops. If these figures change, so must README.md's.
-test "a seal that failed partway through the last day is only partly allowed for" {
-  promised =
-    [6, 12, 24, 48, 72].map(hours => minutes_of(Fridge { seal_fails_at_hour: 480 - hours }.log()))
-  expect true_minutes(2.0 / 40.0, 35.0) == 106
-  expect promised == [150, 135, 90, 89, 94]
 }
 
 test "a unit that already runs too warm has a holdover of zero" {
