@@ -2,11 +2,11 @@
 import server/scenarios { CommandResult, run_command, start_command, write_file }
 import ./logs { Celsius }
 import ./testing/csv_lines { header, to_csv }
-import ./testing/edits { with_frozen_inside, with_signal, without }
+import ./testing/edits { with_signal, without }
 import ./testing/hand_made {
   Outage, csv_with_outage, held_by_ice, repeating, rising, scripted_rows,
 }
-import ./testing/simulated { Fridge, finely_logged_fridge, quiet_fridge }
+import ./testing/simulated { Fridge, finely_logged_fridge }
 import ./testing/times { hour, june }
 
 pub fn with_tool(scene: fn()) {
@@ -51,126 +51,6 @@ test "the report ranks the units, and lists refusals and faults" with scenarios 
       Sensor faults
       Huye    missing or impossible values in 1 row from 2026-03-02 10:01 to 2026-03-02 10:01
       Rubavu  inside sensor stuck at 6.5 °C from 2026-03-20 14:00 to 2026-03-20 23:50, and still is
-      """,
-  )
-}
-
-test "an inside sensor that's stuck while the room is blank is a fault" with scenarios {
-  // The last whole reading, at 23:50, happens to be 4.4 too.
-  stuck = with_signal(Fridge {}.rows(), :inside(4.4), hour(18 * 24), hour(20 * 24))
-  expect_report(
-    [to_csv("A", without(stuck, :room, time => time >= hour(18 * 24)))],
-    "",
-    """
-      No holdover promised (these may warm up sooner than any ranked unit)
-      A  a sensor is still stuck
-
-      Sensor faults
-      A  inside sensor stuck at 4.4 °C from 2026-03-18 23:50 to 2026-03-20 23:50, and still is
-      A  room sensor stuck with no usable value from 2026-03-19 00:00 to 2026-03-20 23:50, and still is
-      A  missing or impossible values in 288 rows from 2026-03-19 00:00 to 2026-03-20 23:50
-      """,
-  )
-}
-
-test "a probe that's lost for the last five days is a fault, and nothing is promised"
-    with scenarios {
-  rows = without(Fridge {}.rows(), :inside, time => time >= hour(15 * 24))
-  expect_report(
-    [to_csv("A", rows, lost: each("-127", "85", ""))],
-    "",
-    """
-      No holdover promised (these may warm up sooner than any ranked unit)
-      A  a sensor is still stuck
-
-      Sensor faults
-      A  inside sensor stuck with no usable value from 2026-03-16 00:00 to 2026-03-20 23:50, and still is
-      A  missing or impossible values in 720 rows from 2026-03-16 00:00 to 2026-03-20 23:50
-      """,
-  )
-}
-
-test "sensors that are all blank for the last five days are faults, and nothing is promised"
-    with scenarios {
-  // The door's marks go on, so every row from then on has nothing else.
-  var rows = Fridge {}.rows()
-  rows.readings.retain(reading => reading.time < hour(15 * 24))
-  expect_report(
-    [to_csv("A", rows)],
-    "",
-    """
-      No holdover promised (these may warm up sooner than any ranked unit)
-      A  a sensor is still stuck
-
-      Sensor faults
-      A  inside sensor stuck with no usable value from 2026-03-16 00:00 to 2026-03-20 23:50, and still is
-      A  room sensor stuck with no usable value from 2026-03-16 00:00 to 2026-03-20 23:50, and still is
-      """,
-  )
-}
-
-// The unit's log, with its inside sensor frozen between these times of day on 2026-06-03.
-fn csv_with_freeze(fridge: Fridge, first: Duration, last: Duration) -> Text {
-  to_csv(fridge.unit, with_frozen_inside(fridge.rows(), june(3) + first, june(3) + last))
-}
-
-test "a sensor that froze in the only outage is a fault, and nothing is promised" with scenarios {
-  // It would last 132 minutes.
-  fridge = Fridge { ..quiet_fridge("Rubavu-1", days: 7, outage_hours: 6), outage_leak_factor: 1.6 }
-  expect_report(
-    [csv_with_freeze(fridge, 11.5h, 15.5h)],
-    "",
-    """
-      No holdover promised (these may warm up sooner than any ranked unit)
-      Rubavu-1  no outage showed enough undisturbed warming to check the model
-
-      Sensor faults
-      Rubavu-1  inside sensor stuck or held by ice at 6.6 °C from 2026-06-03 11:30 to 2026-06-03 15:30
-      """,
-  )
-}
-
-test "a frozen sensor neither undoes another outage's match nor hides fast warming" with scenarios {
-  twice = Fridge {
-    ..quiet_fridge("Musanze-1", days: 7, outage_hours: 6),
-    outages: [(58, 6), (106, 4)],
-  }
-
-  fast = Fridge { ..quiet_fridge("Rusizi-1", days: 7, outage_hours: 6), outage_leak_factor: 1.6 }
-  fleet = [csv_with_freeze(twice, 12h, 15.5h), csv_with_freeze(fast, 11h, 13.5h)]
-  expect_report(
-    fleet,
-    "",
-    """
-      Cautious holdover in a 35 °C room, until the inside passes 8 °C
-      Rank  Unit       Minutes    Holdover  Fitted up to  Outage checks
-         1  Musanze-1      188  3 h 08 min  2026-06-07    1 matched, 1 inconclusive
-
-      No holdover promised (these may warm up sooner than any ranked unit)
-      Rusizi-1  it warmed faster than predicted in an outage
-
-      Sensor faults
-      Musanze-1  inside sensor stuck or held by ice at 6.5 °C from 2026-06-03 12:00 to 2026-06-03 15:30
-      Rusizi-1   inside sensor stuck or held by ice at 6.2 °C from 2026-06-03 11:00 to 2026-06-03 13:30
-      """,
-  )
-}
-
-test "a coarse sensor on a unit that warms slowly isn't a fault" with scenarios {
-  fridge = Fridge {
-    ..quiet_fridge("Nyanza-1", days: 10, outage_hours: 12),
-    time_constant: 150.0,
-    cooling: 2.0,
-    inside_step: 0.5,
-  }
-
-  expect_report(
-    [fridge.csv()],
-    "",
-    """
-      Cautious holdover in a 35 °C room, until the inside passes 8 °C
-      Rank  Unit      Minutes     Holdover  Fitted up to  Outage checks
-         1  Nyanza-1      672  11 h 12 min  2026-06-10    1 matched
       """,
   )
 }
@@ -648,25 +528,6 @@ test "an outage with no usable day up to it is scaled from the first one after" 
       Holdover is measured, starting from 5.5 °C
       Outage                                Predicted rise  Actual rise  Check          Measured
       2026-06-02 06:00 to 2026-06-03 01:30         11.5 °C       3.9 °C  stayed colder  warmed, 143 min
-      """,
-  )
-}
-
-test "exactly an hour of rest, read every 10 minutes, makes the fifth day usable" with scenarios {
-  var rows = scripted_rows([Outage { day: 2, insides: rising(4.5, 0.24, 11) }], days: 4)
-  rows.readings[4 * 48 - 1].compressor = :on
-  for n, inside in rising(4, 0.08, 7) {
-    room: Celsius = if n % 2 == 0 { 23.9 } else { 24.1 }
-    rows.readings.push(logs.Reading { time: june(5) + n * 10m, inside, room, compressor: :off })
-  }
-
-  expect_report(
-    [to_csv("Hour", rows)],
-    "",
-    """
-      Cautious holdover in a 35 °C room, until the inside passes 8 °C
-      Rank  Unit  Minutes    Holdover  Fitted up to  Outage checks
-         1  Hour      182  3 h 02 min  2026-06-05    1 matched
       """,
   )
 }

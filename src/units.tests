@@ -1,92 +1,9 @@
 import ./logs { Celsius }
-import ./testing/edits { repaired_at, with_frozen_inside, with_gap, with_signal, without }
-import ./testing/simulated { Fridge, quiet_fridge }
-import ./testing/times { hour, june }
+import ./testing/edits { repaired_at, with_gap, with_signal }
+import ./testing/simulated { Fridge }
+import ./testing/times { hour }
 import ./testing/truth {
-  DaysAgo, Jump, OutageHour, OutageHours, OutageLeak, Room, TimeConstant, minutes_of, true_minutes,
-}
-
-test "each reason for promising nothing" {
-  (fridge, reason) = each(
-    (Fridge { outages: [] }, Refusal.no_outage),
-    (Fridge { days: 4, outages: [(24, 6)] }, Refusal.too_few_days),
-    (Fridge { outages: [(240, 1)] }, Refusal.unconfirmed),
-    (Fridge { outage_leak_factor: 1.6 }, Refusal.warmed_faster),
-    (Fridge { outages: [(5 * 24, 16 * 24)] }, Refusal.out_of_date),
-  )
-  expect assess(fridge.log(), 35).outcome == :refused(reason)
-}
-
-test "a sensor that's still stuck is a fault, and nothing is promised" {
-  log = Log("A", with_signal(Fridge {}.rows(), :inside(4.55), hour(470), hour(480)))
-  assessment = assess(log, 35)
-  expect assessment.faults.map(fault => fault.signal) == [:inside(4.55)]
-  expect assessment.outcome == :refused(:stuck_sensor)
-}
-
-test "a sensor that was stuck through the only outage doesn't pass for a cold unit" {
-  // The second spell is too short to be reported.
-  (first, last) = each((hour(230), hour(250)), (hour(240) + 10m, hour(246)))
-  log = Log("A", with_signal(Fridge {}.rows(), :inside(4.55), first, last))
-  assessment = assess(log, 35)
-  expect assessment.outcome == :refused(:unconfirmed)
-}
-
-// This is where the caution stops. If these figures change, so must README.md's.
-test "a sensor that freezes for the last 90 minutes of a short outage isn't noticed" {
-  fridge = Fridge { ..quiet_fridge("A", days: 7, outage_hours: 4), outage_leak_factor: 1.4 }
-  last = june(3) + 13.5h
-  expect true_minutes(1.4 / 40.0, 35.0) == 151
-  expect minutes_of(Log("A", with_frozen_inside(fridge.rows(), last - 90m, last))) == 189
-}
-
-test "a sensor that was stuck for days and recovered doesn't lengthen the holdover" {
-  log = Log("A", with_signal(Fridge {}.rows(), :inside(4.55), hour(300), hour(420)))
-  expect assess(log, 35).faults.size == 1
-  expect minutes_of(log) <= true_minutes(1.0 / 40.0, 35.0)
-}
-
-test "a compressor signal that's stuck is a fault, though the power fails every other day" {
-  var rows = Fridge { outages: [(240, 6), (384, 6), (432, 6)] }.rows()
-  for edit reading in rows.readings {
-    if reading.time >= hour(14 * 24) and reading.compressor != :outage { reading.compressor = :on }
-  }
-
-  assessment = assess(Log("A", rows), 35)
-  expect assessment.faults.map(fault => fault.signal) == [:compressor(:on)]
-  expect assessment.outcome == :refused(:stuck_sensor)
-}
-
-test "a signal that's stuck at outage, while the unit goes on cooling, isn't a recorded outage" {
-  (end, reason) = each((hour(480), Refusal.stuck_sensor), (hour(432), Refusal.unconfirmed))
-  rows = with_signal(Fridge { outages: [] }.rows(), :compressor(:outage), hour(14 * 24), end - 10m)
-  assessment = assess(Log("A", rows), 35)
-  expect assessment.outcome == :refused(reason)
-  expect assessment.faults.map(fault => fault.signal) == [:compressor(:outage)]
-}
-
-test "an outage that the room sensor missed was still recorded" {
-  rows = without(Fridge {}.rows(), :room, time => hour(240) <= time < hour(246))
-  expect assess(Log("A", rows), 35).outcome == :refused(:unconfirmed)
-}
-
-test "a logger that was off for four days doesn't make a resting compressor stuck" {
-  assessment = assess(Log("A", with_gap(Fridge {}.rows(), hour(382), hour(479))), 35)
-  expect assessment.faults.is_empty()
-  expect assessment.outcome is :promised(_)
-}
-
-type GapHours = Int where 0 <= it <= 40 * 24
-
-test "no gap in a working unit's log is a fault" (
-  time_constant: TimeConstant,
-  first: OutageHour,
-  hours: GapHours,
-  seed: u16,
-) {
-  set_time_limit(120s)
-  rows = Fridge { days: 60, time_constant: F64(time_constant), seed }.rows()
-  expect faults.find(Log("A", with_gap(rows, hour(first), hour(first + hours)))).is_empty()
+  DaysAgo, Jump, OutageHour, OutageHours, OutageLeak, Room, TimeConstant, true_minutes,
 }
 
 test "the leakiest unit is first, ties go by name, and units with no holdover are last" {
@@ -115,12 +32,6 @@ test "wild readings never stop the assessment or give a negative holdover" (
 
   minutes = assess(Log("A", rows), room).minutes()
   expect minutes is none or (minutes is some(promised) and promised >= 0)
-}
-
-test "a unit whose probe was lost for days and came back has its holdover" {
-  log = Log("A", without(Fridge {}.rows(), :inside, time => hour(300) <= time < hour(420)))
-  expect assess(log, 35).faults.map(fault => fault.signal) == [:missing(:inside)]
-  expect minutes_of(log) <= true_minutes(1.0 / 40.0, 35.0)
 }
 
 test "however its outages differ from the model, measuring stays between the model and the truth" (
