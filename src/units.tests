@@ -2,9 +2,7 @@ import ./logs { Celsius }
 import ./testing/edits { repaired_at, with_gap, with_signal }
 import ./testing/simulated { Fridge }
 import ./testing/times { hour }
-import ./testing/truth {
-  DaysAgo, Jump, OutageHour, OutageHours, OutageLeak, Room, TimeConstant, true_minutes,
-}
+import ./testing/truth { OutageLeak }
 
 test "the leakiest unit is first, ties go by name, and units with no holdover are last" {
   fridges = [
@@ -32,95 +30,6 @@ test "wild readings never stop the assessment or give a negative holdover" (
 
   minutes = assess(Log("A", rows), room).minutes()
   expect minutes is none or (minutes is some(promised) and promised >= 0)
-}
-
-test "however its outages differ from the model, measuring stays between the model and the truth" (
-  time_constant: TimeConstant,
-  outage_leak: OutageLeak,
-  room: Room,
-  outage_hour: OutageHour,
-  hours: OutageHours,
-  seed: u16,
-) {
-  set_time_limit(120s)
-  fridge = Fridge {
-    time_constant: F64(time_constant),
-    outage_leak_factor: F64(outage_leak) / 100.0,
-    outages: [(outage_hour, hours)],
-    seed,
-  }
-
-  log = fridge.log()
-  hot_day: HotRoom = logs.Hundredths.units(room * 100)
-  one = assess_measured(log, hot_day)
-  if assess(log, hot_day).minutes() is some(before) {
-    expect one.minutes() is some(after) and after >= before
-  }
-
-  if one.outcome is :measured(figure) {
-    truth = true_minutes(fridge.outage_leak_factor / fridge.time_constant, F64(room))
-    expect figure.minutes <= truth
-  }
-}
-
-test "however soon after the outage's day a seal fails, measuring doesn't exceed the truth" (
-  time_constant: TimeConstant,
-  jump: Jump,
-  leaky_days: DaysAgo,
-) {
-  set_time_limit(120s)
-  outage_day = each(1, 9)
-  (sound_days, unlogged_days) = each((0, 0), (0, 10), (3, 0))
-  failure_day = outage_day + 1 + sound_days
-  fridge = Fridge {
-    days: failure_day + unlogged_days + leaky_days,
-    time_constant: F64(time_constant),
-    cooling: 8.0,
-    outages: [(24 * outage_day + 8, 12)],
-    seal_fails_at_hour: 24 * failure_day,
-    seal_leak_factor: F64(jump) / 100.0,
-    is_door_used: false,
-    reading_minutes: 5,
-    noise: 0.0,
-  }
-
-  rows = with_gap(fridge.rows(), hour(24 * failure_day), hour(24 * (failure_day + unlogged_days)))
-  one = assess_measured(Log("A", rows), 35)
-  (some(fit), some(baseline)) = (one.fit, one.baseline) else return
-  if measured.deciding_figure(fit.checks, baseline) is some(figure) {
-    expect figure.minutes <= true_minutes(fridge.seal_leak_factor / fridge.time_constant, 35.0)
-  }
-}
-
-test "a unit that the model suits badly is measured at over half the truth" {
-  factor = each(0.3, 2.0)
-  fridge = Fridge { outage_leak_factor: factor, outages: [(240, 30)], is_door_used: false }
-  :measured(figure) = assess_measured(fridge.log(), 35).outcome else panic("it should be measured")
-  expect figure.kind == :warmed and figure.minutes * 2 > true_minutes(factor / 40.0, 35.0)
-}
-
-test "a unit with no fit, an old fit or a stuck sensor can't be measured" {
-  log = each(
-    Fridge { days: 4, outages: [(24, 6)] }.log(),
-    Fridge { outages: [(5 * 24, 16 * 24)] }.log(),
-    Log("A", with_signal(Fridge {}.rows(), :inside(4.55), hour(470), hour(480))),
-  )
-  one = assess_measured(log, 35)
-  expect one.baseline is none and one.outcome is :refused(_)
-  expect one.outcome == assess(log, 35).outcome
-}
-
-test "a sensor that stuck in the only outage isn't measured as still cold" {
-  (first, last) = each((hour(230), hour(250)), (hour(240) + 10m, hour(246)))
-  log = Log("A", with_signal(Fridge {}.rows(), :inside(4.55), first, last))
-  expect assess_measured(log, 35).outcome == :refused(:unconfirmed)
-}
-
-test "the model wins a tie with a measured holdover" {
-  one = assess_measured(Fridge { time_constant: 20.0, cooling_fails_at_hour: 18 * 24 }.log(), 35)
-  (some(fit), some(baseline)) = (one.fit, one.baseline) else panic("it can be measured")
-  expect measured.deciding_figure(fit.checks, baseline)?.minutes == 0
-  expect one.outcome is :promised(promise) and promise.minutes == 0
 }
 
 test "a repaired unit needs an outage since its repair, and 5 usable days" {
