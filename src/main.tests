@@ -3,6 +3,7 @@
 import server/scenarios { CommandResult, run_command, start_command, write_file }
 import ./testing/csv_lines { header, to_csv }
 import ./testing/edits { with_signal }
+import ./testing/hand_made { sound_rows }
 import ./testing/simulated { Fridge }
 import ./testing/times { hour }
 
@@ -18,11 +19,13 @@ pub fn refusal(exit_code: u8, message: Str) -> CommandResult {
   CommandResult { exit_code, stderr: "holdover: {message}\n" }
 }
 
+fn printed(text: Str) -> CommandResult { CommandResult { stdout: "{text}\n" } }
+
 // Runs the tool on one file that has these units' lines, and expects just this report.
 pub fn expect_report(fleet: [Text], options: Str, report: Str) {
   with_tool(() => {
     write_file("log.csv", header + fleet.join(""))
-    expect run_command("log.csv {options}") == CommandResult { stdout: "{report}\n" }
+    expect run_command("log.csv {options}") == printed(report)
   })
 }
 
@@ -88,6 +91,35 @@ test "a unit's rows may be spread over several files, in any order and with repe
   })
 }
 
+test "files that overlap may differ in their columns, case, line ends and time zone"
+    with scenarios {
+  rows = sound_rows()
+  early = [header.trim_end()] + to_csv("Huye-1", rows).lines()[..200].reversed()
+  var late = "door,compressor,note,room_c,inside_c,time,unit\n"
+  for one in rows.readings[150..] {
+    state = one.compressor.name.upper_ascii()
+    late.add("CLOSED,{state},\"seen, fine\",{one.room},{one.inside},{one.time},Huye-1\n")
+  }
+
+  with_tool(() => {
+    write_file("early.csv", "\u{feff}" + early.join("\r\n") + "\r\n")
+    write_file("late.csv", late)
+    expect run_command("late.csv early.csv --details") == printed("""
+      Cautious holdover in a 35 °C room, until the inside passes 8 °C
+      Rank  Unit    Minutes    Holdover  Fitted up to  Outage checks
+         1  Huye-1      182  3 h 02 min  2026-06-07    1 matched
+
+      Huye-1
+      Fitted to 7 days from 2026-06-01 to 2026-06-07
+      Time constant 39.0 h, with a standard error of 0.1%
+      The compressor cools by 1.9 °C an hour
+      Holdover assumes a time constant of 34.3 h, starting from 5.5 °C
+      Outage                                Predicted rise  Actual rise  Check
+      2026-06-02 06:00 to 2026-06-02 11:00          2.3 °C       2.4 °C  matched
+      """)
+  })
+}
+
 test "a unit's name can't send codes to the terminal" with scenarios {
   with_tool(() => {
     write_file("a.csv", header + Fridge { unit: "A\u{1b}[2J" }.csv())
@@ -108,6 +140,18 @@ test "a bad log is refused with its place, and nothing is printed" with scenario
       == refusal(1, "A has two different readings for 2026-03-01 10:00")
     write_file("bad.csv", header)
     expect run_command("bad.csv") == refusal(1, "the logs have no rows")
+  })
+}
+
+test "a compressor's state that's unknown is refused, and the file that has it is named"
+    with scenarios {
+  lines =
+    "Huye-1,2026-06-01 09:10,4.7,24.1,off,closed\nHuye-1,2026-06-01 09:20,4.8,24.1,idle,closed\n"
+  with_tool(() => {
+    write_file("one.csv", header + "Huye-1,2026-06-01 09:00,4.6,24.1,off,closed\n")
+    write_file("two.csv", header + lines)
+    expect run_command("one.csv two.csv")
+      == refusal(1, "two.csv: line 3: compressor must be on, off or outage")
   })
 }
 

@@ -5,7 +5,7 @@ import ../logs { Celsius, Log }
 import ../main { expect_report }
 import ../measured
 import ../testing/csv_lines { to_csv }
-import ../testing/edits { with_gap, with_signal }
+import ../testing/edits { with_busy_door, with_gap, with_signal }
 import ../testing/hand_made {
   Outage, csv_with_outage, held_by_ice, repeating, rising, scripted_rows,
 }
@@ -123,11 +123,8 @@ test "a unit that can't be measured keeps the model's reason" with scenarios {
   stuck = with_signal(iced, :inside(4.4), june(7) + 12h, june(8))
 
   // Its door is opened every hour for the last 8 days, so its fit is out of date.
-  var busy = scripted_rows([Outage { day: 3, insides: rising(4.5, 0.4, 13) }], days: 15)
-  for n, edit mark in busy.door_marks {
-    if mark.time >= june(8) and n % 2 == 1 { mark.door = :open }
-  }
-
+  fast = scripted_rows([Outage { day: 3, insides: rising(4.5, 0.4, 13) }], days: 15)
+  busy = with_busy_door(fast, june(8))
   fleet = [
     to_csv("Burera-1", scripted_rows([])),
     to_csv("Burera-2", stuck),

@@ -3,8 +3,8 @@ import server/scenarios
 import ../logs { Celsius, Log }
 import ../main { expect_report }
 import ../testing/csv_lines { to_csv }
-import ../testing/edits { without }
-import ../testing/hand_made { Outage, rising, scripted_rows }
+import ../testing/edits { with_busy_door, without }
+import ../testing/hand_made { rising, sound_rows }
 import ../testing/simulated { Fridge }
 import ../testing/times { hour, june }
 import ../units { Refusal, assess }
@@ -26,7 +26,7 @@ test "an outage that the room sensor missed was still recorded" {
 }
 
 test "exactly an hour of rest, read every 10 minutes, makes the fifth day usable" with scenarios {
-  var rows = scripted_rows([Outage { day: 2, insides: rising(4.5, 0.24, 11) }], days: 4)
+  var rows = sound_rows(days: 4)
   rows.readings[4 * 48 - 1].compressor = :on
   for n, inside in rising(4, 0.08, 7) {
     room: Celsius = if n % 2 == 0 { 23.9 } else { 24.1 }
@@ -40,6 +40,34 @@ test "exactly an hour of rest, read every 10 minutes, makes the fifth day usable
       Cautious holdover in a 35 °C room, until the inside passes 8 °C
       Rank  Unit  Minutes    Holdover  Fitted up to  Outage checks
          1  Hour      182  3 h 02 min  2026-06-05    1 matched
+      """,
+  )
+}
+
+test "a fit may be 7 days old but not 8, and has to show a leak" with scenarios {
+  var erratic = sound_rows()
+  for n, edit reading in erratic.readings {
+    if reading.compressor != :outage {
+      reading.inside = if n % 2 == 0 { 4 } else { 4.1 }
+    }
+  }
+
+  fleet = [
+    to_csv("Eight-days", with_busy_door(sound_rows(days: 15), june(8))),
+    to_csv("Seven-days", with_busy_door(sound_rows(days: 14), june(8))),
+    to_csv("Erratic", erratic),
+  ]
+  expect_report(
+    fleet,
+    "",
+    """
+      Cautious holdover in a 35 °C room, until the inside passes 8 °C
+      Rank  Unit        Minutes    Holdover  Fitted up to  Outage checks
+         1  Seven-days      182  3 h 02 min  2026-06-07    1 matched
+
+      No holdover promised (these may warm up sooner than any ranked unit)
+      Eight-days  no usable routine readings in the last 7 days of its log
+      Erratic     its routine readings don't fit the model
       """,
   )
 }

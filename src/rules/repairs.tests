@@ -200,6 +200,49 @@ test "a repaired unit is measured from its repair, which may be a date alone" wi
   )
 }
 
+test "a stuck sensor or an open door just before a repair still spoils the readings after it"
+    with scenarios {
+  late = scripted_rows([Outage { day: 5, insides: rising(4.5, 0.24, 11) }], days: 8)
+  early = scripted_rows([Outage { day: 2, insides: rising(4.5, 0.24, 13) }], days: 8)
+  fleet = [
+    to_csv("Stuck", with_signal(late, :inside(4.4), june(1) + 20h, june(2) + 4h)),
+    to_csv("Opened", with_signal(early, :door(:open), june(2) + 6h, june(2) + 6.5h)),
+  ]
+  expect_report(
+    fleet,
+    "--details --repaired 'Stuck=2026-06-02 02:00' --repaired 'Opened=2026-06-02 07:00'",
+    """
+      Cautious holdover in a 35 °C room, until the inside passes 8 °C
+      Rank  Unit    Minutes    Holdover  Fitted up to  Outage checks
+         1  Opened      175  2 h 55 min  2026-06-08    1 matched
+         2  Stuck       182  3 h 02 min  2026-06-08    1 matched
+
+      Sensor faults
+      Stuck  inside sensor stuck at 4.4 °C from 2026-06-01 20:00 to 2026-06-02 04:00
+
+      Judged only since a repair
+      Opened  2026-06-02 07:00
+      Stuck   2026-06-02 02:00
+
+      Opened
+      Fitted to 7 days from 2026-06-02 to 2026-06-08
+      Time constant 39.0 h, with a standard error of 0.1%
+      The compressor cools by 1.9 °C an hour
+      Holdover assumes a time constant of 33.0 h, starting from 5.5 °C
+      Outage                                Predicted rise  Actual rise  Check
+      2026-06-02 08:00 to 2026-06-02 12:00          1.8 °C       1.9 °C  matched
+
+      Stuck
+      Fitted to 7 days from 2026-06-02 to 2026-06-08
+      Time constant 39.0 h, with a standard error of 0.1%
+      The compressor cools by 1.9 °C an hour
+      Holdover assumes a time constant of 34.4 h, starting from 5.5 °C
+      Outage                                Predicted rise  Actual rise  Check
+      2026-06-05 06:00 to 2026-06-05 11:00          2.3 °C       2.4 °C  matched
+      """,
+  )
+}
+
 test "a sensor that stays stuck after a repair doesn't pass for a unit that stays cold" {
   // It sticks for a day before the repair, and for the first 5 hours of an outage after it.
   rows = Fridge { is_door_used: false }.rows()

@@ -5,12 +5,43 @@ import ../logs { Log }
 import ../main { expect_report }
 import ../testing/csv_lines { to_csv }
 import ../testing/edits { with_gap, with_signal, without }
+import ../testing/hand_made { scripted_rows, sound_rows }
 import ../testing/simulated { Fridge }
-import ../testing/times { hour }
+import ../testing/times { hour, june }
 import ../testing/truth { OutageHour, TimeConstant, minutes_of, true_minutes }
 import ../units { Refusal, assess }
 
 type GapHours = Int where 0 <= it <= 40 * 24
+
+test "a room sensor, a door or a compressor is reported once it's stuck for its limit"
+    with scenarios {
+  first = june(4)
+  fleet = [
+    to_csv("Room", with_signal(sound_rows(), :room(30), first, first + 12h)),
+    to_csv("Room-under", with_signal(sound_rows(), :room(30), first, first + 11.5h)),
+    to_csv("Door", with_signal(sound_rows(), :door(:open), first, first + 6h)),
+    to_csv("Door-under", with_signal(sound_rows(), :door(:open), first, first + 5.5h)),
+    to_csv("Compressor", with_signal(sound_rows(days: 10), :compressor(:on), first, first + 78h)),
+  ]
+  expect_report(
+    fleet,
+    "",
+    """
+      Cautious holdover in a 35 °C room, until the inside passes 8 °C
+      Rank  Unit        Minutes    Holdover  Fitted up to  Outage checks
+         1  Room-under      171  2 h 51 min  2026-06-07    1 matched
+         2  Compressor      182  3 h 02 min  2026-06-10    1 matched
+         3  Door            182  3 h 02 min  2026-06-07    1 matched
+         4  Door-under      182  3 h 02 min  2026-06-07    1 matched
+         5  Room            182  3 h 02 min  2026-06-07    1 matched
+
+      Sensor faults
+      Compressor  compressor or its sensor stuck on from 2026-06-04 00:00 to 2026-06-07 06:00
+      Door        door or its sensor stuck open from 2026-06-04 00:00 to 2026-06-04 06:00
+      Room        room sensor stuck at 30 °C from 2026-06-04 00:00 to 2026-06-04 12:00
+      """,
+  )
+}
 
 test "a sensor that's still stuck is a fault, and nothing is promised" {
   log = Log("A", with_signal(Fridge {}.rows(), :inside(4.55), hour(470), hour(480)))
@@ -87,6 +118,40 @@ test "a probe that's lost for the last five days is a fault, and nothing is prom
   )
 }
 
+test "a probe that's lost for its last 6 hours withholds the holdover, as does a false outage"
+    with scenarios {
+  lost = without(sound_rows(), :inside, time => time >= june(7) + 17.5h)
+  lost_under = without(sound_rows(), :inside, time => time >= june(7) + 18h)
+  signal = with_signal(scripted_rows([], days: 9), :compressor(:outage), june(6) + 20h, june(10))
+  fleet = [
+    to_csv("Lost", lost, lost: "-127"),
+    to_csv("Lost-under", lost_under, lost: "-127"),
+    to_csv("Signal", signal),
+    to_csv("One-row", without(sound_rows(), :room, time => time == june(5) + 4h)),
+  ]
+  expect_report(
+    fleet,
+    "",
+    """
+      Cautious holdover in a 35 °C room, until the inside passes 8 °C
+      Rank  Unit        Minutes    Holdover  Fitted up to  Outage checks
+         1  Lost-under      182  3 h 02 min  2026-06-07    1 matched
+         2  One-row         182  3 h 02 min  2026-06-07    1 matched
+
+      No holdover promised (these may warm up sooner than any ranked unit)
+      Lost    a sensor is still stuck
+      Signal  a sensor is still stuck
+
+      Sensor faults
+      Lost-under  missing or impossible values in 12 rows from 2026-06-07 18:00 to 2026-06-07 23:30
+      One-row     missing or impossible values in 1 row from 2026-06-05 04:00 to 2026-06-05 04:00
+      Lost        inside sensor stuck with no usable value from 2026-06-07 17:30 to 2026-06-07 23:30, and still is
+      Lost        missing or impossible values in 13 rows from 2026-06-07 17:30 to 2026-06-07 23:30
+      Signal      compressor sensor stuck at outage, with the inside still cold, from 2026-06-06 20:00 to 2026-06-09 23:30, and still is
+      """,
+  )
+}
+
 test "sensors that are all blank for the last five days are faults, and nothing is promised"
     with scenarios {
   // The door's marks go on, so every row from then on has nothing else.
@@ -110,6 +175,26 @@ test "a unit whose probe was lost for days and came back has its holdover" {
   log = Log("A", without(Fridge {}.rows(), :inside, time => hour(300) <= time < hour(420)))
   expect assess(log, 35).faults.map(fault => fault.signal) == [:missing(:inside)]
   expect minutes_of(log) <= true_minutes(1.0 / 40.0, 35.0)
+}
+
+test "a spare unit whose door stays closed for a month is reported, ranked and flagged"
+    with scenarios {
+  spare = sound_rows(days: 31, leak_doubles_at: june(15) + 20h)
+  expect_report(
+    [to_csv("Spare", spare)],
+    "--hot-day 27.5",
+    """
+      Cautious holdover in a 27.5 °C room, until the inside passes 8 °C
+      Rank  Unit   Minutes    Holdover  Fitted up to  Outage checks
+         1  Spare      124  2 h 04 min  2026-07-01    1 matched
+
+      Insulation seems to be worsening
+      Spare  leaks 100% more heat than from 2026-06-01 to 2026-06-14
+
+      Sensor faults
+      Spare  door unused or its sensor stuck closed from 2026-06-01 00:00 to 2026-07-01 23:30, and still is
+      """,
+  )
 }
 
 test "a logger that was off for four days doesn't make a resting compressor stuck" {

@@ -4,15 +4,14 @@ import ../logs { Celsius, Log, Rows }
 import ../main { expect_report }
 import ../testing/csv_lines { to_csv }
 import ../testing/edits { with_gap, with_signal, without }
-import ../testing/hand_made { Outage, rising, scripted_rows }
+import ../testing/hand_made { Outage, rising, scripted_rows, sound_rows }
 import ../testing/simulated { Fridge }
 import ../testing/times { hour, june }
 import ../testing/truth { minutes_of }
 import ../units { assess, assess_as_asked, assess_measured }
 
-// The hand-made log of a sound unit, whose last readings are these, with the compressor on.
-fn rows_ending_in(insides: [Celsius]) -> Rows {
-  var rows = scripted_rows([Outage { day: 2, insides: rising(4.5, 0.24, 11) }])
+// A hand-made log whose last readings are these, with the compressor on.
+fn rows_ending_in(insides: [Celsius], take rows: Rows = sound_rows()) -> Rows {
   first = rows.readings.size - insides.size
   for n, edit reading in rows.readings[first..] {
     reading.inside = insides[n]
@@ -182,4 +181,29 @@ test "a warm end can leave a unit with no stretch that counts" {
   rows = Fridge { outage_leak_factor: 2.0, outages: [(240, 3)] }.rows()
   expect assess_measured(Log("A", rows), 35).outcome is :measured(_)
   expect assess_measured(ending_open_at(9, rows), 35).outcome == :refused(:warmed_faster)
+}
+
+test "a warm unit is only measured at 0 if a stretch still counts, and else keeps its reason"
+    with scenarios {
+  warm_end: List<Celsius> = [9.6, 9.4, 9.2, 9, 8.8]
+  short = scripted_rows([Outage { day: 2, insides: [5, 5.8, 6.5] }])
+  passed = scripted_rows([Outage { day: 2, insides: rising(4.5, 0.4, 13) }])
+  fleet = [
+    to_csv("Short", short),
+    to_csv("Short-warm", rows_ending_in(warm_end, short)),
+    to_csv("Passed-warm", rows_ending_in(warm_end, passed)),
+  ]
+  expect_report(
+    fleet,
+    "--measured",
+    """
+      Cautious holdover in a 35 °C room, until the inside passes 8 °C
+      Rank  Unit         Minutes    Holdover  Basis              Fitted up to  Outage checks
+         1  Passed-warm        0  0 h 00 min  warmed 2026-06-02  2026-06-07    1 warmed faster
+         2  Short             21  0 h 21 min  warmed 2026-06-02  2026-06-07    1 warmed faster
+
+      No holdover promised (these may warm up sooner than any ranked unit)
+      Short-warm  it warmed faster than predicted in an outage
+      """,
+  )
 }

@@ -53,3 +53,12 @@ pub fn repaired_at(repair: Moment, take log: Log) -> Log {
   log.repaired = repair
   log
 }
+
+// Every other mark from `first` on has the door open, so none of those readings is undisturbed.
+pub fn with_busy_door(take rows: Rows, first: Moment) -> Rows {
+  for n, edit mark in rows.door_marks {
+    if mark.time >= first and n % 2 == 1 { mark.door = :open }
+  }
+
+  rows
+}

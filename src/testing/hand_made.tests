@@ -39,6 +39,11 @@ pub fn scripted_rows(
   rows
 }
 
+// A sound unit, whose one outage is on 2026-06-02 and matches its model.
+pub fn sound_rows(days: Int = 7, leak_doubles_at: Moment? = none) -> Rows {
+  scripted_rows([Outage { day: 2, insides: rising(4.5, 0.24, 11) }], days, leak_doubles_at)
+}
+
 // A unit's lines of CSV, with one outage on 2026-06-03.
 pub fn csv_with_outage(unit: Str, insides: [Celsius]) -> Text {
   to_csv(unit, scripted_rows([Outage { day: 3, insides }]))
