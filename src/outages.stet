@@ -1,6 +1,7 @@
 // Checks the model by predicting past outages, which it was never fitted to.
+import ./frozen_runs { FrozenRun, is_first_frozen_run }
 import ./local_time
-import ./logs { Celsius, Hundredths, degrees }
+import ./logs { Hundredths, degrees }
 import ./model { Day, Model }
 import ./spans { Span }
 import ./steps { Step }
@@ -22,14 +23,6 @@ const prior_days = 7
 // A prediction may be off by this many °C, plus this share of the rise that it predicts.
 const tolerance = 0.5
 const tolerance_share = 0.15
-
-// A run of one inside value is frozen if it has this many readings, and should have risen by this
-// many °C. A coarse sensor on a unit that warms slowly repeats itself too, but hides less.
-const min_frozen_readings = 4
-const min_hidden_rise = 1.0
-
-// The inside read this from `first` to `last`. The logs can't tell a stuck sensor from melting ice.
-pub data FrozenRun { inside: Celsius, first: Moment, last: Moment }
 
 pub type Verdict = matched | stayed_colder | warmed_faster | inconclusive
 
@@ -65,36 +58,6 @@ spec fn is_stretch(outage_steps: [Step], first: Int, end: Int) -> Bool {
     })
     and (first == 0 or outage_steps[first].start.time != outage_steps[first - 1].end.time)
     and (end == outage_steps.size or outage_steps[end].start.time != outage_steps[end - 1].end.time)
-}
-
-// The steps from `first` until `end` join a whole run of 4 or more readings with one inside value,
-// over which the model predicts a rise of 1 °C or more.
-spec fn is_frozen(stretch: [Step], fitted: Model, first: Int, end: Int) -> Bool {
-  0 <= first
-    and first + 3 <= end <= stretch.size
-    and (every at in first..end { stretch[at].end.inside == stretch[at].start.inside })
-    and (first == 0 or stretch[first - 1].end.inside != stretch[first - 1].start.inside)
-    and (end == stretch.size or stretch[end].end.inside != stretch[end].start.inside)
-    and predicted_rise(stretch[first].start.inside, stretch[first..end], fitted) >= 1.0
-}
-
-spec fn is_none_frozen_before(stretch: [Step], fitted: Model, limit: Int) -> Bool {
-  every first in 0..limit {
-    every end in 0..=stretch.size { not is_frozen(stretch, fitted, first, end) }
-  }
-}
-
-spec fn is_first_frozen_run(found: FrozenRun?, stretch: [Step], fitted: Model) -> Bool {
-  run = found else return is_none_frozen_before(stretch, fitted, stretch.size)
-  any end in 0..=stretch.size {
-    any first in 0..end {
-      is_frozen(stretch, fitted, first, end)
-        and is_none_frozen_before(stretch, fitted, first)
-        and run.inside == stretch[first].start.inside
-        and run.first == stretch[first].start.time
-        and run.last == stretch[end - 1].end.time
-    }
-  }
 }
 
 // The check is of a whole stretch, and has its first frozen run, or none just if there's none.
@@ -199,7 +162,7 @@ fn check_stretch(stretch: [Step], fitted: Model, prior_leak: F64) -> Check {
 
   end = stretch[stretch.size - 1].end
   leak = observed_leak(stretch)
-  frozen = first_frozen_run(stretch, fitted)
+  frozen = frozen_runs.find(stretch, fitted)
   Check {
     first: stretch[0].start.time,
     last: end.time,
@@ -224,51 +187,6 @@ table judge(was_warmer: Bool, was_frozen: Bool, warmed_enough: Bool, was_colder:
   false | false | false | _     => :inconclusive
   false | false | true  | true  => :stayed_colder
   false | false | true  | false => :matched
-}
-
-fn first_frozen_run(stretch: [Step], fitted: Model) -> FrozenRun? {
-  claim is_first_frozen_run(result, stretch, fitted)
-
-  var start = 0
-  for at, step in stretch {
-    // The steps from `start` until `at` are the run so far.
-    invariant is_none_frozen_before(stretch, fitted, start)
-    invariant every i in start..at { stretch[i].end.inside == stretch[i].start.inside }
-    invariant start == at
-      or (at < stretch.size and stretch[at].end.inside == stretch[at].start.inside)
-    invariant start == 0
-      or start == stretch.size
-      or stretch[start - 1].end.inside != stretch[start - 1].start.inside
-      or stretch[start].end.inside != stretch[start].start.inside
-
-    if step.end.inside != step.start.inside {
-      start = at + 1
-      continue
-    }
-
-    if stretch.get(at + 1) is some(next) and next.end.inside == next.start.inside { continue }
-    run = stretch[start..=at]
-    inside = run[0].start.inside
-    if run.size + 1 >= min_frozen_readings
-        and predicted_rise(inside, run, fitted) >= min_hidden_rise {
-      return FrozenRun { inside, first: run[0].start.time, last: step.end.time }
-    }
-
-    start = at + 1
-  }
-
-  none
-}
-
-// How much the model warms over these steps, starting from `inside`.
-fn predicted_rise(inside: Celsius, run: [Step], fitted: Model) -> F64 {
-  initial = degrees(inside)
-  var predicted = initial
-  for step in run {
-    predicted = fitted.warmed(predicted, step.mean_room(), step.hours())
-  }
-
-  predicted - initial
 }
 
 // Holdover only depends on the warming up to the cold limit. So this stops measuring there, as long

@@ -11,6 +11,22 @@ fn check_log(log: Log) -> List<Check> {
 
 fn verdicts(fridge: Fridge) -> List<Verdict> { check_log(fridge.log()).map(one => one.verdict) }
 
+// An outage with these inside readings, by default half an hour apart. There are too few routine
+// days to fit, so it's predicted by a model with the given leak.
+pub fn check_readings(
+  insides: [Celsius],
+  room: Celsius,
+  leak: F64,
+  interval: Duration = 30m,
+) -> Check {
+  readings = readings_of(insides, room, interval)
+  outage_steps = steps.screen(Log("A", Rows { readings }), []).outage_steps
+  days = usable_days_of(daily_rests([1]))
+  [only] = check_all(outage_steps, days, Model { leak, leak_error: 0.0, cooling: none })
+    else panic("there's one stretch")
+  only
+}
+
 test "an outage that follows the model is predicted closely" {
   [only] = check_log(Fridge { seed: each(1..4) }.log()) else panic("there's one outage")
   expect only.verdict == :matched
@@ -60,17 +76,6 @@ test "the leak up to a stretch is that of 7 days at most, up to its own date, or
   expect leak_up_to(began, days).is_near(mean_rise / 20.0, 1e-9)
 }
 
-// An outage with these inside readings, by default half an hour apart. There are too few routine
-// days to fit, so it's predicted by a model with the given leak.
-fn check_readings(insides: [Celsius], room: Celsius, leak: F64, interval: Duration = 30m) -> Check {
-  readings = readings_of(insides, room, interval)
-  outage_steps = steps.screen(Log("A", Rows { readings }), []).outage_steps
-  days = usable_days_of(daily_rests([1]))
-  [only] = check_all(outage_steps, days, Model { leak, leak_error: 0.0, cooling: none })
-    else panic("there's one stretch")
-  only
-}
-
 test "a prediction may be off by 0.5 °C plus 15% of its rise" {
   // From 4 °C in a room at 24, this leak predicts 7.625, give or take 1.044.
   (inside, verdict): (Celsius, Verdict) =
@@ -115,29 +120,6 @@ test "a stretch's leak is the larger of its whole one, and that from 30 minutes 
 
 test "a leak that only shows from 30 minutes on doesn't support the model" {
   expect check_readings([5, 4, 5], 24, 0.1).verdict == :inconclusive
-}
-
-fn frozen_run(inside: Celsius, first: Duration, last: Duration) -> FrozenRun {
-  FrozenRun { inside, first: hour(0) + first, last: hour(0) + last }
-}
-
-test "a frozen run takes 4 readings, and a predicted rise of 1 °C" {
-  // From 4 °C in a room at 24, a leak of 0.0342 predicts 1.0001 °C in an hour and a half.
-  expect check_readings([4, 4, 4, 4], 24, 0.0342).frozen == frozen_run(4, 0m, 90m)
-  expect check_readings([4, 4, 4, 4], 24, 0.0341).frozen is none
-  expect check_readings([4, 4, 4], 24, 0.4).frozen is none
-  expect check_readings([4, 4, 4.01, 4, 4], 24, 0.4).frozen is none
-  expect check_readings([4, 4, 4, 4], -16, 0.4).frozen is none
-}
-
-test "a run is predicted from its own value, and not from the stretch's first" {
-  expect check_readings([4, 23, 23, 23, 23], 24, 0.4).frozen is none
-  expect check_readings([23, 4, 4, 4, 4], 24, 0.4).frozen == frozen_run(4, 30m, 2h)
-}
-
-test "the first run that's frozen is given, whole" {
-  checked = check_readings([4, 4, 4, 4, 5, 5, 5, 5, 5, 5, 6, 6, 6, 6, 6, 6, 6], 24, 0.03)
-  expect checked.frozen == frozen_run(5, 2h, 4.5h)
 }
 
 test "a frozen run spoils a match, but the stretch's leak still counts" {
