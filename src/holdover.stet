@@ -54,7 +54,7 @@ pub spec fn is_cautious(leak: F64, recent: [Day], fitted: Model, checks: [Check]
       not (day.leak() >= 1.15 * fitted.leak and leak < day.leak() * 1.1)
     })
     and every one in checks {
-      if one.observed_leak is some(observed) { not (leak < observed * 1.1) }
+      if one.worst_leak is some(observed) { not (leak < observed * 1.1) }
     }
 }
 
@@ -131,10 +131,10 @@ fn cautious_leak(recent: [Day], fitted: Model, checks: [Check]) -> F64 {
   for at, one in checks {
     invariant worst.is_nan() or worst >= routine
     invariant every earlier in checks[..at] {
-      if earlier.observed_leak is some(leak) { worst.is_nan() or worst >= leak }
+      if earlier.worst_leak is some(leak) { worst.is_nan() or worst >= leak }
     }
 
-    observed = one.observed_leak else continue
+    observed = one.worst_leak else continue
 
     // If the fit was too hopeful then, it may be too hopeful now by the same factor.
     worst = max(worst, max(observed, routine * observed / one.fitted_leak))

@@ -20,7 +20,7 @@ fn stretch_of(
     verdict,
     fitted_leak: 0.025,
     prior_leak: 0.025,
-    observed_leak: none,
+    worst_leak: none,
     frozen: none,
     span: spans.find(readings),
   }

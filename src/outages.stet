@@ -1,24 +1,13 @@
 // Checks the model by predicting past outages, which it was never fitted to.
 import ./frozen_runs { FrozenRun, is_first_frozen_run }
 import ./local_time
-import ./logs { Hundredths, degrees }
+import ./logs { degrees }
 import ./model { Day, Model }
 import ./spans { Span }
 import ./steps { Step }
+import ./stretch_leaks
 
 pub const cold_limit = degrees(logs.warmest_safe)
-
-// A smaller rise, in °C, is too close to a sensor's noise to confirm anything.
-const min_rise = 1.0
-
-// If the room is on average less than this many °C warmer than the inside, the same goes for it.
-const min_room_gap: Hundredths = 5
-
-// For this long into a stretch, a slow probe may still be showing the cooling that came before it.
-const probe_settling_time = 30m
-
-// The leak that a unit had going into a stretch is taken from this many usable days.
-const prior_days = 7
 
 // A prediction may be off by this many °C, plus this share of the rise that it predicts.
 const tolerance = 0.5
@@ -33,10 +22,10 @@ pub data Check {
   observed_rise: F64,
   predicted_rise: F64,
   verdict: Verdict,
-  fitted_leak: F64,     // the leak of the model that made the prediction
-  prior_leak: F64,      // the leak of the days up to the stretch's first date
-  observed_leak: F64?,  // the worst leak that the stretch showed, if it warmed enough to tell
-  frozen: FrozenRun?,   // the stretch's first
+  fitted_leak: F64,    // the leak of the model that made the prediction
+  prior_leak: F64,     // the leak of the days up to the stretch's first date
+  worst_leak: F64?,    // the larger of the stretch's two leaks, if it warmed enough to show either
+  frozen: FrozenRun?,  // the stretch's first
   span: Span?,
 }
 
@@ -114,7 +103,8 @@ pub fn check_all(outage_steps: [Step], days: [Day], latest: Model) -> List<Check
     if outage_steps.get(at + 1) is some(next) and next.start.time == step.end.time { continue }
     stretch = outage_steps[start..=at]
     began = stretch[0].start.time
-    checked = check_stretch(stretch, model_at(began, days, latest), leak_up_to(began, days))
+    checked =
+      check_stretch(stretch, model_at(began, days, latest), stretch_leaks.up_to(began, days))
 
     // The claims on each check's frozen run and span both rest on this.
     prove is_stretch(outage_steps, start, at + 1)
@@ -137,12 +127,6 @@ fn days_around(days: [Day], moment: Moment) -> [Day] {
   days.first_items(end).last_items(model.window_days)
 }
 
-// Takes in the moment's own date. If no usable day is that early, the first one stands in.
-fn leak_up_to(moment: Moment, days: [Day]) -> F64 {
-  count = days.partition_point(day => day.date <= local_time.date(moment))
-  model.mean_leak(days.first_items(max(count, 1)).last_items(prior_days))
-}
-
 // The prediction is given the first inside reading and the room's readings, and nothing else.
 fn check_stretch(stretch: [Step], fitted: Model, prior_leak: F64) -> Check {
   claim result.first == stretch[0].start.time and result.last == stretch[stretch.size - 1].end.time
@@ -161,17 +145,17 @@ fn check_stretch(stretch: [Step], fitted: Model, prior_leak: F64) -> Check {
   }
 
   end = stretch[stretch.size - 1].end
-  leak = observed_leak(stretch)
+  leaks = stretch_leaks.shown_by(stretch)
   frozen = frozen_runs.find(stretch, fitted)
   Check {
     first: stretch[0].start.time,
     last: end.time,
     observed_rise: degrees(end.inside) - initial,
     predicted_rise: predicted - initial,
-    verdict: judge(was_warmer, frozen is not none, leak is not none, was_colder),
+    verdict: judge(was_warmer, frozen is not none, leaks.from_start is not none, was_colder),
     fitted_leak: fitted.leak,
     prior_leak,
-    observed_leak: [leak, settled_leak(stretch)].filter_map(shown => shown).max(),
+    worst_leak: leaks.worst(),
     frozen,
     span: span_of(stretch),
   }
@@ -187,25 +171,4 @@ table judge(was_warmer: Bool, was_frozen: Bool, warmed_enough: Bool, was_colder:
   false | false | false | _     => :inconclusive
   false | false | true  | true  => :stayed_colder
   false | false | true  | false => :matched
-}
-
-// Holdover only depends on the warming up to the cold limit. So this stops measuring there, as long
-// as the rise is well clear of the noise.
-fn observed_leak(stretch: [Step]) -> F64? {
-  var excess = i128(0), exposure = 0.0, rise = 0.0
-  for step in stretch {
-    excess += step.exposure_beyond(min_room_gap)
-    exposure += step.exposure()
-    rise = F64(step.end.inside.units - stretch[0].start.inside.units) / 100.0
-    if rise >= 2.0 * min_rise and degrees(step.end.inside) > cold_limit { break }
-  }
-
-  if rise >= min_rise and excess >= 0 { rise / exposure } else { none }
-}
-
-// The leak as if the stretch began once a slow probe had settled.
-fn settled_leak(stretch: [Step]) -> F64? {
-  settled = stretch[0].start.time + probe_settling_time
-  first = try stretch.find_where(step => step.start.time >= settled)
-  observed_leak(stretch[first..])
 }

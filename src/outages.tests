@@ -32,7 +32,7 @@ test "an outage that follows the model is predicted closely" {
   expect only.verdict == :matched
   expect only.first == hour(240) and only.last == hour(246) - 10m
   expect only.predicted_rise.is_near(only.observed_rise, 0.2)
-  expect only.observed_leak is some(leak) and (leak * 40.0).is_near(1.0, 0.06)
+  expect only.worst_leak is some(leak) and (leak * 40.0).is_near(1.0, 0.06)
 }
 
 test "an outage that doesn't follow the model is caught, either way" {
@@ -63,19 +63,6 @@ test "each outage is judged by the insulation of its own time" {
   expect verdicts(fridge) == [:matched, :matched, :matched]
 }
 
-test "the leak up to a stretch is that of 7 days at most, up to its own date, or else the first's" {
-  (began, mean_rise) = each(
-    (hour(-1), 1.0),
-    (hour(24) - 1s, 1.0),
-    (hour(24), 1.5),
-    (hour(6 * 24), 4.0),
-    (hour(7 * 24), 5.0),
-    (hour(100 * 24), 6.0),
-  )
-  days = usable_days_of(daily_rests([1, 2, 3, 4, 5, 6, 7, 8, 9]))
-  expect leak_up_to(began, days).is_near(mean_rise / 20.0, 1e-9)
-}
-
 test "a prediction may be off by 0.5 °C plus 15% of its rise" {
   // From 4 °C in a room at 24, this leak predicts 7.625, give or take 1.044.
   (inside, verdict): (Celsius, Verdict) =
@@ -94,37 +81,13 @@ test "support takes a rise of 1 °C, in a room that's 5 °C warmer" {
   expect check_readings([4, 5], 9.49, 0.4).verdict == :inconclusive
 }
 
-type Minutes = Int where 1 <= it <= 30
-
-test "however often it's read, a room that averages just 5 °C warmer shows a leak" (
-  minutes: Minutes,
-) {
-  count = each(1, 2, 4, 5, 10, 20)
-  insides = List.filled_by(count + 1, n => Celsius(logs.Hundredths.units(400 + 100 * n / count)))
-  expect check_readings(insides, 9.5, 0.4, minutes * 1m).observed_leak is not none
-  expect check_readings(insides, 9.49, 0.4, minutes * 1m).observed_leak is none
-}
-
-test "a stretch's leak is the larger of its whole one, and that from 30 minutes on" {
-  // Each leak is a rise over the degree-hours of (room - inside).
-  (insides, expected): (List<Celsius>, F64) = each(
-    ([4, 4, 5, 6], 2.0 / 19.0),
-    ([4, 6, 6.5, 7], 3.0 / 27.0),
-    ([5, 4, 5], 1.0 / 9.75),
-    ([4, 4.1, 5], 1.0 / 19.7),
-    ([4, 5], 1.0 / 9.75),
-  )
-  expect check_readings(insides, 24, 0.1).observed_leak is some(leak)
-    and leak.is_near(expected, 1e-9)
-}
-
 test "a leak that only shows from 30 minutes on doesn't support the model" {
   expect check_readings([5, 4, 5], 24, 0.1).verdict == :inconclusive
 }
 
 test "a frozen run spoils a match, but the stretch's leak still counts" {
   checked = check_readings([4, 4.4, 4.7, 5.1, 5.4, 5.8, 6.1, 6.7, 6.7, 6.7, 6.7], 24, 0.04)
-  expect checked.verdict == :inconclusive and checked.observed_leak is not none
+  expect checked.verdict == :inconclusive and checked.worst_leak is not none
   expect check_readings([4, 4.4, 4.7, 5.1, 5.4, 5.8, 6.1, 6.7, 6.7, 6.7, 6.71], 24, 0.04).verdict
     == :matched
 }
