@@ -6,6 +6,7 @@ import ./model { Day, Model }
 import ./spans { Span }
 import ./steps { Step }
 import ./stretch_leaks
+import ./stretches { is_stretch }
 
 pub const cold_limit = degrees(logs.warmest_safe)
 
@@ -37,16 +38,6 @@ spec fn is_checked_at(checks: [Check], outage_steps: [Step], at: Int) -> Bool {
   is_last = not (outage_steps.get(at + 1) is some(after) and after.start.time == step.end.time)
   (not is_first or any one in checks { one.first == step.start.time })
     and (not is_last or any one in checks { one.last == step.end.time })
-}
-
-// The steps from `first` until `end` follow on from each other, and no others join them.
-spec fn is_stretch(outage_steps: [Step], first: Int, end: Int) -> Bool {
-  0 <= first < end <= outage_steps.size
-    and (every at in first + 1..end {
-      outage_steps[at].start.time == outage_steps[at - 1].end.time
-    })
-    and (first == 0 or outage_steps[first].start.time != outage_steps[first - 1].end.time)
-    and (end == outage_steps.size or outage_steps[end].start.time != outage_steps[end - 1].end.time)
 }
 
 // The check is of a whole stretch, and has its first frozen run, or none just if there's none.
@@ -87,32 +78,11 @@ pub fn check_all(outage_steps: [Step], days: [Day], latest: Model) -> List<Check
 
   claim every one in result { one.has_its_span(outage_steps) }
 
-  var checks = List<Check>(), start = 0
-  for at, step in outage_steps {
-    invariant every done in 0..start { is_checked_at(checks, outage_steps, done) }
-    invariant start == 0
-      or start == outage_steps.size
-      or outage_steps[start].start.time != outage_steps[start - 1].end.time
-
-    // The steps from `start` to `at` follow on from each other.
-    invariant every i in start..at {
-      i + 1 < outage_steps.size and outage_steps[i + 1].start.time == outage_steps[i].end.time
-    }
-
-    // A door opening or a gap breaks an outage into stretches.
-    if outage_steps.get(at + 1) is some(next) and next.start.time == step.end.time { continue }
-    stretch = outage_steps[start..=at]
-    began = stretch[0].start.time
-    checked =
-      check_stretch(stretch, model_at(began, days, latest), stretch_leaks.up_to(began, days))
-
-    // The claims on each check's frozen run and span both rest on this.
-    prove is_stretch(outage_steps, start, at + 1)
-    checks.push(checked)
-    start = at + 1
-  }
-
-  checks
+  stretches.split(outage_steps).map(((first, end)) => {
+    began = outage_steps[first].start.time
+    fitted = model_at(began, days, latest)
+    check_stretch(outage_steps[first..end], fitted, stretch_leaks.up_to(began, days))
+  })
 }
 
 // Insulation changes, so each outage is predicted by a fit to the routine days around it. If those
