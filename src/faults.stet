@@ -1,5 +1,5 @@
 // Finds stuck sensors, which keep reporting exactly the same value, or no usable one.
-import ./logs { Celsius, Compressor, Door, Log, Reading, Row }
+import ./logs { Celsius, Compressor, Door, Log, Reading, Row, max_unseen, warmest_safe }
 
 // The sensors whose values a row may lack. Every row has the door's.
 pub type Sensor = inside | room | compressor
@@ -19,9 +19,6 @@ pub data Fault { signal: Signal, first: Moment, last: Moment, is_ongoing: Bool }
 
 // A few equal readings are no sign of a stuck sensor, however far apart they are.
 const min_stuck_samples = 12
-
-// Nobody saw what a sensor gave during a gap, so a longer gap only counts for this much of a spell.
-const max_unseen = 1h
 
 // How long a sensor has to give this value to count as stuck.
 table stuck_after(signal: Signal) -> Duration {
@@ -316,7 +313,7 @@ fn stays_cold(rows: [Row], spell: Fault) -> Bool {
     row => row.time - spell.first >= stuck_after(spell.signal)
       and row.time <= spell.last
       and row.inside is some(inside)
-      and inside <= 8
+      and inside <= warmest_safe
   )
 }
 

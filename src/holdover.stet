@@ -1,10 +1,10 @@
 // A cautious estimate of how long a unit stays cold with no power and its door closed.
-import ./logs { Celsius, degrees }
+import ./logs { Celsius, degrees, warmest_safe }
 import ./model { Day, Model }
-import ./outages { Check, cold_limit }
+import ./outages { Check }
 import ./peaks { Peaks }
 
-// A room at or below the cold limit would never warm a unit past it.
+// A room at or below 8 °C would never warm a unit past that.
 pub type HotRoom = logs.Hundredths where 9 <= it <= 70
 
 // This allows for what the model leaves out, such as a wall that leaks more on a hotter day.
@@ -74,12 +74,7 @@ pub fn estimate(
 
   start = cautious_start(seen)
   leak = cautious_leak(recent, fitted, checks)
-  Holdover {
-    minutes: whole_minutes(minutes_to_limit(degrees(start), degrees(room), leak)),
-    start,
-    room,
-    leak,
-  }
+  Holdover { minutes: whole_minutes(minutes_to_limit(start, room, leak)), start, room, leak }
 }
 
 // The power may fail at the top of a cycle. The warmest day is left out, as it may be a glitch.
@@ -143,9 +138,9 @@ fn cautious_leak(recent: [Day], fitted: Model, checks: [Check]) -> F64 {
   worst * leak_margin
 }
 
-fn minutes_to_limit(start: F64, room: F64, leak: F64) -> F64 {
-  if start >= cold_limit { return 0.0 }
-  60.0 * ((room - start) / (room - cold_limit)).ln() / leak
+fn minutes_to_limit(start: Celsius, room: HotRoom, leak: F64) -> F64 {
+  if start >= warmest_safe { return 0.0 }
+  60.0 * ((degrees(room) - degrees(start)) / (degrees(room) - degrees(warmest_safe))).ln() / leak
 }
 
 pub fn whole_minutes(minutes: F64) -> Int {
@@ -158,5 +153,5 @@ pub fn whole_minutes(minutes: F64) -> Int {
 }
 
 expect whole_minutes(each(59.0, 59.5, 59.999999)) == 59
-expect minutes_to_limit(5.0, 35.0, 0.025).is_near(252.865, 0.001)
-expect minutes_to_limit(each(8.0, 12.0, 40.0), 35.0, 0.025) == 0.0
+expect minutes_to_limit(5, 35, 0.025).is_near(252.865, 0.001)
+expect minutes_to_limit(each(8, 12, 40), 35, 0.025) == 0.0

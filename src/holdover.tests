@@ -10,7 +10,7 @@ test "the inside is still cold when the holdover ends, and too warm a minute lat
   time_constant: TimeConstant,
 ) {
   fitted = Model { leak: 1.0 / F64(time_constant), leak_error: 0.0, cooling: none }
-  minutes = whole_minutes(minutes_to_limit(degrees(start), degrees(room), fitted.leak))
+  minutes = whole_minutes(minutes_to_limit(start, room, fitted.leak))
   if start >= 8 {
     expect minutes == 0
     return

@@ -6,8 +6,11 @@ pub type Hundredths = Decimal(2)
 // A logger that reports a temperature outside this range, such as -127, has lost its probe.
 pub type Celsius = Hundredths where -50 <= it <= 70
 
-// Vaccines have to stay at or below this.
+// Vaccines have to stay at or below this. Claims write their own 8, so that they check it.
 pub const warmest_safe: Celsius = 8
+
+// Nobody saw what a sensor gave during a gap, so a longer gap only counts for this much of a spell.
+pub const max_unseen = 1h
 
 pub fn degrees(temperature: Celsius) -> F64 { F64(temperature.units) / 100.0 }
 

@@ -8,8 +8,6 @@ import ./steps { Step }
 import ./stretch_leaks
 import ./stretches { is_stretch }
 
-pub const cold_limit = degrees(logs.warmest_safe)
-
 // A prediction may be off by this many °C, plus this share of the rise that it predicts.
 const tolerance = 0.5
 const tolerance_share = 0.15

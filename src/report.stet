@@ -4,9 +4,9 @@ import unicode
 import ./faults { Fault }
 import ./holdover { HotRoom }
 import ./local_time
-import ./logs { Celsius }
+import ./logs { Celsius, warmest_safe }
 import ./measured { Baseline, Kind }
-import ./outages { Check, Verdict, cold_limit }
+import ./outages { Check, Verdict }
 import ./units { Assessment, Fit, Outcome }
 
 // `ranked` is in the order that `units.rank` gave.
@@ -58,7 +58,7 @@ fn ranking(ranked: [Assessment], room: HotRoom, is_measuring: Bool) -> Text {
 
   if rows.size == 1 { return "" }
   if not is_measuring { remove_column(edit rows, "Basis") }
-  "Cautious holdover in a {celsius(room)} room, until the inside passes {cold_limit} °C\n"
+  "Cautious holdover in a {celsius(room)} room, until the inside passes {celsius(warmest_safe)}\n"
     + unicode.format_table(rows, [:right, :left, :right, :right])
 }
 

@@ -1,12 +1,9 @@
 // Whether a unit's log ends with it already too warm. This goes by the inside values alone, with no
 // screening, since the vaccines are just as warm whatever the door or the compressor was doing.
-import ./logs { Celsius, Log, warmest_safe }
+import ./logs { Celsius, Log, max_unseen, warmest_safe }
 
 // A shorter spell may only be a delivery, or a glitch.
 const min_warm_time = 2h
-
-// Nobody saw the inside during a gap, so a longer gap only counts for this much.
-const max_unseen = 1h
 
 data Value { time: Moment, inside: Celsius }
 
