@@ -10,11 +10,11 @@ pub type HotRoom = logs.Hundredths where 9 <= it <= 70
 // This allows for what the model leaves out, such as a wall that leaks more on a hotter day.
 const leak_margin = 1.1
 
-// The log may end early on its last day, so the day before is looked at by itself too.
-const last_days = 2
+// This many last days are each judged alone. One isn't enough, since the log may end early on it.
+const days_judged_alone = 2
 
 // One day is noisy, so each of those only counts by itself if it leaks this many times the fit.
-const min_last_day_growth = 1.15
+const min_one_day_growth = 1.15
 
 // How long the model takes to warm from `start` to 8 °C, with nothing rounded to a minute.
 spec fn exact_minutes(start: Celsius, room: HotRoom, leak: F64) -> F64 {
@@ -106,10 +106,10 @@ pub fn routine_leak(recent: [Day], fitted: Model) -> F64 {
 
   var leak = max(
     fitted.leak + model.standard_errors * fitted.leak_error,
-    model.mean_leak(recent.last_items(model.latest_days)),
+    model.mean_leak(recent.last_items(model.sudden_change_days)),
   )
-  for day in recent.last_items(last_days) {
-    if day.leak() >= min_last_day_growth * fitted.leak { leak = max(leak, day.leak()) }
+  for day in recent.last_items(days_judged_alone) {
+    if day.leak() >= min_one_day_growth * fitted.leak { leak = max(leak, day.leak()) }
   }
 
   leak

@@ -20,7 +20,7 @@ pub fn worsening(days: [Day]) -> Worsening? {
   var found = List<Worsening>()
   for earlier in days[..days.size - period].chunks(period) {
     then = model.fit(earlier) catch _ { continue }
-    leak = suddenly_worse_leak(days.last_items(model.latest_days), then, earlier.size)
+    leak = suddenly_worse_leak(days.last_items(model.sudden_change_days), then, earlier.size)
       else gradually_worse_leak(days.last_items(period), then)
       else continue
     found.push(Worsening {

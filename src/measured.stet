@@ -8,7 +8,7 @@ import ./spans { Span }
 const warmest_beginning: Celsius = 7
 
 // A stretch that warmed faster than predicted has warmed if its span ends this far above the start.
-const min_rise: Hundredths = 1
+const min_above_start: Hundredths = 1
 
 const min_still_cold = 4h
 
@@ -37,7 +37,7 @@ pub fn figure(checked: Check, baseline: Baseline) -> Figure? {
   span = try checked.span
   if span.first.inside > warmest_beginning { return none }
   is_warmed = span.has_passed_limit
-    or (checked.verdict == :warmed_faster and span.last.inside - baseline.start >= min_rise)
+    or (checked.verdict == :warmed_faster and span.last.inside - baseline.start >= min_above_start)
   if not is_warmed and span.length() < min_still_cold { return none }
   Figure {
     kind: if is_warmed { :warmed } else { :still_cold },

@@ -14,9 +14,9 @@ pub const window_days = 14
 pub const min_days = 5
 const min_rest = 1h
 
-// A seal can fail overnight, which a whole fit is slow to notice. So the last few days are also
-// looked at by themselves.
-pub const latest_days = 3
+// A seal can fail overnight, which a whole fit is slow to notice. So this many last days are also
+// looked at together, apart from the rest.
+pub const sudden_change_days = 3
 
 // How many standard errors a figure may be off by.
 pub const standard_errors = 3.0
