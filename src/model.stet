@@ -6,6 +6,7 @@
 // insulation. Its uncertainty comes from how much whole days differ, since one reading's error
 // isn't independent of the next one's.
 import time
+import ./exposures
 import ./local_time
 import ./steps { Routine, Step }
 
@@ -28,7 +29,7 @@ fn Flow.of(some_steps: [Step]) -> Flow {
   Flow {
     hours: some_steps.sum(step => step.hours()),
     rise: some_steps.sum(step => step.rise()),
-    exposure: some_steps.sum(step => step.exposure()),
+    exposure: some_steps.sum(step => exposures.in_degree_hours(step)),
   }
 }
 
@@ -43,7 +44,7 @@ pub fn usable_days(routine: Routine) -> List<Day> {
   for day_steps in routine.steps.chunks_by(step => local_time.date(step.start.time)) {
     resting = day_steps.filter(step => step.compressor() == :off)
     if resting.sum(step => step.length()) < min_rest { continue }
-    if resting.sum(step => step.exposure_beyond(0)) <= 0 { continue }
+    if resting.sum(step => exposures.exactly_beyond(step, 0)) <= 0 { continue }
     days.push(Day {
       date: local_time.date(day_steps[0].start.time),
       resting: Flow.of(resting),

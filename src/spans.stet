@@ -1,4 +1,5 @@
 // Finds the part of an outage's stretch that shows how long the unit stays cold by itself.
+import ./exposures
 import ./logs { Hundredths, Reading, warmest_safe }
 
 // An inside that falls by this many °C was cooled, perhaps by a generator.
@@ -8,9 +9,7 @@ pub data Span {
   first: Reading,
   last: Reading,
   has_passed_limit: Bool,  // whether the stretch went above 8 °C afterward
-  // How much warmer the room was than the inside, times how long. It's in hundredths of a °C times
-  // seconds, which a float adds up exactly.
-  exposure: F64,
+  exposure: F64,           // in hundredths of a °C, times seconds
 }
 
 pub fn Span.length(self) -> Duration { @last.time - @first.time }
@@ -54,7 +53,7 @@ pub fn find(readings: [Reading]) -> Span? {
     first: readings[first],
     last: readings[last],
     has_passed_limit: readings.any(one => one.inside > warmest_safe),
-    exposure: exposure(readings[first..=last]),
+    exposure: exposures.in_hundredth_seconds(readings[first..=last]),
   }
 }
 
@@ -81,18 +80,6 @@ fn bounds(readings: [Reading]) -> (Int, Int)? {
   var last = end - 1
   while last > first and readings[last - 1].inside == readings[last].inside { last -= 1 }
   (first, last)
-}
-
-fn exposure(readings: [Reading]) -> F64 {
-  var total = 0.0
-  for at in 1..readings.size {
-    start = readings[at - 1]
-    end = readings[at]
-    mean_gap = F64((start.room - start.inside + end.room - end.inside).units) / 2.0
-    total += mean_gap * (end.time - start.time).float_seconds()
-  }
-
-  total
 }
 
 // A sensor that freezes earns no time, whenever it repeats itself and whatever the room does.

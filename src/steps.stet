@@ -2,7 +2,7 @@
 // take nothing but these steps, which only this module can make.
 import ./doors
 import ./faults { Fault }
-import ./logs { Compressor, Hundredths, Log, Reading, degrees }
+import ./logs { Compressor, Log, Reading, degrees }
 
 // Over a longer gap, the compressor could have run unseen.
 const max_gap = 30m
@@ -24,19 +24,6 @@ pub fn Step.hours(self) -> F64 { @length().float_seconds() / 3600.0 }
 pub fn Step.rise(self) -> F64 { degrees(@end.inside) - degrees(@start.inside) }
 
 pub fn Step.mean_room(self) -> F64 { (degrees(@start.room) + degrees(@end.room)) / 2.0 }
-
-// How much warmer the room was than the inside, times how long, in degree-hours. The heat that
-// leaks in is proportional to this.
-pub fn Step.exposure(self) -> F64 {
-  (@mean_room() - (degrees(@start.inside) + degrees(@end.inside)) / 2.0) * @hours()
-}
-
-// How far the exposure is above that of a room `gap` warmer than the inside. It's exact, so the
-// sign of a sum of these can decide a limit. It's in halves of 0.01 °C, times microseconds.
-pub fn Step.exposure_beyond(self, gap: Hundredths) -> i128 {
-  excess = @start.room - @start.inside + @end.room - @end.inside - gap * 2
-  i128(excess.units) * @length().micros()
-}
 
 // The steps that may enter the fit.
 pub type Routine { pub readonly steps: List<Step> }

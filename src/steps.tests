@@ -1,3 +1,4 @@
+import ./exposures
 import ./logs { DoorMark, Rows }
 import ./testing/edits { repaired_at }
 import ./testing/times { minute }
@@ -25,7 +26,7 @@ test "a step never spans a gap or a change of state, and outages are kept apart"
   screened = screen(log, [])
   expect starts(screened.routine.steps) == [0, 100]
   expect starts(screened.outage_steps) == [120]
-  expect screened.routine.steps[0].exposure() == 10.0
+  expect exposures.in_degree_hours(screened.routine.steps[0]) == 10.0
 }
 
 test "an opening between two readings removes the steps around it" {

@@ -1,4 +1,5 @@
 // Measures the leaks that a stretch of an outage showed, and the one that the unit had before it.
+import ./exposures
 import ./local_time
 import ./logs { Hundredths, degrees, warmest_safe }
 import ./model { Day }
@@ -34,8 +35,8 @@ pub fn shown_by(stretch: [Step]) -> Leaks {
 fn leak_over(some_steps: [Step]) -> F64? {
   var excess = i128(0), exposure = 0.0, rise = 0.0
   for step in some_steps {
-    excess += step.exposure_beyond(min_room_gap)
-    exposure += step.exposure()
+    excess += exposures.exactly_beyond(step, min_room_gap)
+    exposure += exposures.in_degree_hours(step)
     rise = F64(step.end.inside.units - some_steps[0].start.inside.units) / 100.0
     if rise >= 2.0 * min_clear_rise and step.end.inside > warmest_safe { break }
   }
