@@ -2,7 +2,6 @@
 import ./logs { Celsius, degrees, warmest_safe }
 import ./model { Day, Model }
 import ./outages { Check }
-import ./peaks { Peaks }
 
 // A room at or below 8 °C would never warm a unit past that.
 pub type HotRoom = logs.Hundredths where 9 <= it <= 70
@@ -34,17 +33,6 @@ pub type Holdover {
   claim 0 <= @minutes and F64(@minutes) <= exact_minutes(@start, @room, @leak)
   claim @start < 8 or @minutes == 0
 
-// The start is the warmest of the second warmest day's peak, where the unit was last seen to stay,
-// and its warm end.
-pub spec fn is_cautious_start(start: Celsius, seen: Peaks) -> Bool {
-  start >= seen.latest
-    and not (seen.warm_end is some(inside) and start < inside)
-    and seen.daily.count(peak => peak > start) <= 1
-    and (start == seen.latest
-      or seen.warm_end == start
-      or seen.daily.count(peak => peak >= start) >= 2)
-}
-
 // The leak is at least 10% above what the fit, the last 3 days and each outage point to. It's as
 // far above each of the last two days' own, if that's 15% or more above the fit.
 pub spec fn is_cautious(leak: F64, recent: [Day], fitted: Model, checks: [Check]) -> Bool {
@@ -63,35 +51,16 @@ pub fn estimate(
   recent: [Day],
   fitted: Model,
   checks: [Check],
-  seen: Peaks,
+  start: Celsius,
   room: HotRoom,
 ) -> Holdover {
   require recent.size >= model.min_days
 
-  claim result.room == room
-  claim is_cautious_start(result.start, seen)
+  claim result.start == start and result.room == room
   claim is_cautious(result.leak, recent, fitted, checks)
 
-  start = cautious_start(seen)
   leak = cautious_leak(recent, fitted, checks)
   Holdover { minutes: whole_minutes(minutes_to_limit(start, room, leak)), start, room, leak }
-}
-
-// The power may fail at the top of a cycle. The warmest day is left out, as it may be a glitch.
-pub fn cautious_start(seen: Peaks) -> Celsius {
-  require seen.daily.size >= 2
-
-  claim is_cautious_start(result, seen)
-
-  sorted = seen.daily.sorted()
-  var start = max(sorted[sorted.size - 2], seen.latest)
-  if seen.warm_end is some(inside) { start = max(start, inside) }
-
-  // None of the peaks before the last two is warmer, and sorting changes no count.
-  spec cooler = sorted[..sorted.size - 2]
-  prove cooler.count(peak => peak > start) == 0
-  prove seen.daily.count(peak => peak > start) <= 1
-  start
 }
 
 // The worst leak that the routine days point to. `fitted` is the model of `recent`.

@@ -4,11 +4,11 @@ import ./faults { Fault }
 import ./holdover { Holdover, HotRoom }
 import ./insulation { Worsening }
 import ./local_time
-import ./logs { Log }
+import ./logs { Celsius, Log }
 import ./measured { Baseline, Figure }
 import ./model { Day, Model }
 import ./outages { Check }
-import ./peaks { Peaks }
+import ./starts
 import ./steps
 import ./warm_ends
 
@@ -41,8 +41,8 @@ spec fn Outcome.holdover(self) -> Int? {
   }
 }
 
-// A unit's current model, the days that it was fitted to, its checks, and its peaks since then.
-pub data Fit { fitted: Model, recent: List<Day>, checks: List<Check>, peaks: Peaks }
+// A unit's current model, the days that it was fitted to, its checks, and its holdover's start.
+pub data Fit { fitted: Model, recent: List<Day>, checks: List<Check>, start: Celsius }
 
 pub fn Fit.last_date(self) -> time.Date { @recent[@recent.size - 1].date }
 
@@ -96,7 +96,7 @@ spec fn Assessment.is_justified(self, log: Log, room: HotRoom) -> Bool {
       and not fit.is_out_of_date(log)
       and (promise.minutes == 0 or not warm_ends.ends_warm(log))
       and promise.room == room
-      and holdover.is_cautious_start(promise.start, fit.peaks)
+      and promise.start == fit.start
       and holdover.is_cautious(promise.leak, fit.recent, fit.fitted, fit.checks)
     :measured(figure) => has_outage(log)
       and not is_still_stuck(@faults)
@@ -105,7 +105,7 @@ spec fn Assessment.is_justified(self, log: Log, room: HotRoom) -> Bool {
       and (figure.minutes == 0 or not warm_ends.ends_warm(log))
       and @baseline is some(baseline)
       and baseline.room == room
-      and holdover.is_cautious_start(baseline.start, fit.peaks)
+      and baseline.start == fit.start
       and measured.is_deciding(figure, fit.checks, baseline)
     :refused(:stuck_sensor) => is_still_stuck(@faults)
     :refused(:no_outage) => has_no_outage_row(log) and log.repaired is none
@@ -134,7 +134,7 @@ pub fn assess(log: Log, room: HotRoom) -> Assessment {
     identical(fit.recent, usable.last_items(14))
       and identical(fit.fitted, model.fit(fit.recent))
       and identical(fit.checks, outages.check_all(passed.outage_steps, usable, fit.fitted))
-      and fit.peaks == peaks.since(fit.recent[0].date, passed.routine, warm_ends.find(log))
+      and fit.start == starts.find(log, passed.routine, fit.recent[0].date)
   }
 
   found = faults.to_report(log)
@@ -145,12 +145,12 @@ pub fn assess(log: Log, room: HotRoom) -> Assessment {
   outcome: Outcome = {
     fitted = model.fit(recent)
     checks = outages.check_all(screened.outage_steps, days, fitted)
-    seen = peaks.since(recent[0].date, screened.routine, warm_ends.find(log))
-    checked = Fit { fitted, recent, checks, peaks: seen }
+    start = starts.find(log, screened.routine, recent[0].date)
+    checked = Fit { fitted, recent, checks, start }
     fit = checked
     match refusal_of_log(log, found) else refusal_of_fit(log, checked) {
       some(reason) => :refused(reason)
-      none => :promised(holdover.estimate(recent, fitted, checked.checks, checked.peaks, room))
+      none => :promised(holdover.estimate(recent, fitted, checked.checks, start, room))
     }
   } catch e {
     :refused(refusal_of_log(log, found) else refusal_of_fit_error(e))
@@ -204,7 +204,7 @@ pub fn assess_measured(log: Log, room: HotRoom) -> Assessment {
   if is_withheld_by_sensor(one.faults) or is_too_old(log, fit) { return one }
 
   baseline = Baseline {
-    start: holdover.cautious_start(fit.peaks),
+    start: fit.start,
     routine_leak: holdover.routine_leak(fit.recent, fit.fitted),
     room,
   }

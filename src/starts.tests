@@ -7,7 +7,7 @@ fn peaks_after_rest(compressor: Compressor, insides: [Celsius]) -> Peaks {
   rest = readings_of([5, 5], compressor: :off, first: hour(1))
   later = readings_of(insides, compressor: compressor, first: hour(2))
   routine = steps.screen(Log("A", Rows { readings: rest + later }), []).routine
-  since(local_time.date(hour(0)), routine, warm_end: none)
+  peaks_since(local_time.date(hour(0)), routine)
 }
 
 test "a running compressor's readings count once it has gained nothing in two hours" {
