@@ -175,7 +175,7 @@ pub fn details(one: Assessment, is_measuring: Bool = false) -> Text {
     lines.push("The compressor cools by {rounded_celsius(cooling)} an hour")
   }
 
-  if one.outcome is :promised(promise) {
+  if one.outcome is :modeled(promise) {
     lines.push(
       "Holdover assumes a time constant of {time_constant(promise.leak)}, starting from {celsius(promise.start)}"
     )

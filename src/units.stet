@@ -27,15 +27,13 @@ pub table Refusal | message: Str {
   unconfirmed     | "no outage showed enough undisturbed warming to check the model"
 }
 
-pub type Outcome =
-  | promised(Holdover)  // by the model
-  | measured(Figure)
-  | refused(Refusal)
+// The first two both promise a holdover.
+pub type Outcome = modeled(Holdover) | measured(Figure) | refused(Refusal)
 
 // This is kept apart from `Assessment.minutes`, which the ranking sorts by.
 spec fn Outcome.holdover(self) -> Int? {
   match self {
-    :promised(promise) => promise.minutes
+    :modeled(promise) => promise.minutes
     :measured(figure) => figure.minutes
     :refused(_) => none
   }
@@ -88,7 +86,7 @@ spec fn Fit.is_out_of_date(self, log: Log) -> Bool {
 // A holdover meets every condition, and a refusal's reason is true.
 spec fn Assessment.is_justified(self, log: Log, room: HotRoom) -> Bool {
   match @outcome {
-    :promised(promise) => has_outage(log)
+    :modeled(promise) => has_outage(log)
       and not is_still_stuck(@faults)
       and @fit is some(fit)
       and fit.is_supported()
@@ -150,7 +148,7 @@ pub fn assess(log: Log, room: HotRoom) -> Assessment {
     fit = checked
     match refusal_of_log(log, found) else refusal_of_fit(log, checked) {
       some(reason) => :refused(reason)
-      none => :promised(holdover.estimate(recent, fitted, checked.checks, start, room))
+      none => :modeled(holdover.estimate(recent, fitted, checked.checks, start, room))
     }
   } catch e {
     :refused(refusal_of_log(log, found) else refusal_of_fit_error(e))
@@ -251,7 +249,7 @@ fn is_too_old(log: Log, fit: Fit) -> Bool {
 
 pub fn Assessment.minutes(self) -> Int? {
   match @outcome {
-    :promised(promise) => promise.minutes
+    :modeled(promise) => promise.minutes
     :measured(figure) => figure.minutes
     :refused(_) => none
   }

@@ -77,7 +77,7 @@ test "the model wins a tie with a measured holdover" {
   one = assess_measured(Fridge { time_constant: 20.0, cooling_fails_at_hour: 18 * 24 }.log(), 35)
   (some(fit), some(baseline)) = (one.fit, one.baseline) else panic("it can be measured")
   expect measured.deciding_figure(fit.checks, baseline)?.minutes == 0
-  expect one.outcome is :promised(promise) and promise.minutes == 0
+  expect one.outcome is :modeled(promise) and promise.minutes == 0
 }
 
 test "however its outages differ from the model, measuring stays between the model and the truth" (

@@ -22,7 +22,7 @@ fn inside_at(log: Log, time: Moment) -> Celsius {
 
 // A unit that's still too warm for its log's last 2 hours, which is 13 readings, is the exception.
 fn expect_start_at_top_of_cycle(log: Log) {
-  :promised(promise) = assess(log, 35).outcome else panic("it should have a holdover")
+  :modeled(promise) = assess(log, 35).outcome else panic("it should have a holdover")
   last = log.readings.last_items(13)
   if last.all(reading => reading.inside > 8) {
     expect promise.start == last[12].inside
@@ -70,7 +70,7 @@ test "however weak its compressor, a unit starts as warm as it gets every day" (
   }.log()
 
   reached = [17, 18, 19].map(day => inside_at(log, hour(24 * day + 9))).min() else panic("3 days")
-  if assess(log, 35).outcome is :promised(promise) { expect promise.start >= reached - 0.2 }
+  if assess(log, 35).outcome is :modeled(promise) { expect promise.start >= reached - 0.2 }
 }
 
 test "whenever its cooling failed, a unit starts as warm as it is now" (
@@ -89,7 +89,7 @@ test "whenever its cooling failed, a unit starts as warm as it is now" (
     seed,
   }.log()
 
-  :promised(promise) = assess(log, 35).outcome else panic("it should have a holdover")
+  :modeled(promise) = assess(log, 35).outcome else panic("it should have a holdover")
   expect promise.minutes == 0 or promise.start >= inside_at(log, hour(20 * 24) - 10m) - 0.5
 }
 

@@ -200,7 +200,7 @@ test "a spare unit whose door stays closed for a month is reported, ranked and f
 test "a logger that was off for four days doesn't make a resting compressor stuck" {
   assessment = assess(Log("A", with_gap(Fridge {}.rows(), hour(382), hour(479))), 35)
   expect assessment.faults.is_empty()
-  expect assessment.outcome is :promised(_)
+  expect assessment.outcome is :modeled(_)
 }
 
 test "no gap in a working unit's log is a fault" (
