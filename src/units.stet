@@ -9,7 +9,7 @@ import ./measured { Baseline, Figure }
 import ./model { Day, Model }
 import ./outages { Check }
 import ./starts
-import ./steps
+import ./steps { Screened }
 import ./warm_ends
 
 // A fit is out of date if the unit's log goes on for more than this many days after it.
@@ -43,6 +43,8 @@ spec fn Outcome.holdover(self) -> Int? {
 pub data Fit { fitted: Model, recent: List<Day>, checks: List<Check>, start: Celsius }
 
 pub fn Fit.last_date(self) -> time.Date { @recent[@recent.size - 1].date }
+
+type FitAttempt = fitted(Fit) | failed(model.FitError)
 
 pub data Assessment {
   unit: Text,
@@ -138,32 +140,39 @@ pub fn assess(log: Log, room: HotRoom) -> Assessment {
   found = faults.to_report(log)
   screened = steps.screen(log, found)
   days = model.usable_days(screened.routine)
-  recent = days.last_items(model.window_days)
-  var fit: Fit? = none
-  outcome: Outcome = {
-    fitted = model.fit(recent)
-    checks = outages.check_all(screened.outage_steps, days, fitted)
-    start = starts.find(log, screened.routine, recent[0].date)
-    checked = Fit { fitted, recent, checks, start }
-    fit = checked
-    match refusal_of_log(log, found) else refusal_of_fit(log, checked) {
-      some(reason) => :refused(reason)
-      none => :modeled(holdover.estimate(recent, fitted, checked.checks, start, room))
-    }
-  } catch e {
-    :refused(refusal_of_log(log, found) else refusal_of_fit_error(e))
-  }
-
-  worsening = insulation.worsening(days)
-  unusable = log.unusable.map(row => row.time).filter(moment => log.counts(moment))
+  attempt = try_fit(log, screened, days)
+  outcome = outcome_by_model(log, found, attempt, room)
   Assessment {
     unit: log.unit,
     repaired: log.repaired,
     faults: found,
-    unusable,
-    worsening,
-    fit,
+    unusable: log.unusable.map(row => row.time).filter(moment => log.counts(moment)),
+    worsening: insulation.worsening(days),
+    fit: if take attempt is :fitted(fit) { fit } else { none },
     outcome,
+  }
+}
+
+// `days` are the usable days of `screened`.
+fn try_fit(log: Log, screened: Screened, days: [Day]) -> FitAttempt {
+  recent = days.last_items(model.window_days)
+  fitted = model.fit(recent) catch error { return :failed(error) }
+  :fitted(Fit {
+    fitted,
+    recent,
+    checks: outages.check_all(screened.outage_steps, days, fitted),
+    start: starts.find(log, screened.routine, recent[0].date),
+  })
+}
+
+// If there are several reasons to refuse, the log's comes first.
+fn outcome_by_model(log: Log, found: [Fault], attempt: FitAttempt, room: HotRoom) -> Outcome {
+  if refusal_of_log(log, found) is some(reason) { return :refused(reason) }
+  match attempt {
+    :failed(:too_few_days) => :refused(:too_few_days)
+    :failed(:erratic) => :refused(:erratic)
+    :fitted(fit) if refusal_of_fit(log, fit) is some(reason) => :refused(reason)
+    :fitted(fit) => :modeled(holdover.estimate(fit.recent, fit.fitted, fit.checks, fit.start, room))
   }
 }
 
@@ -216,11 +225,6 @@ pub fn assess_measured(log: Log, room: HotRoom) -> Assessment {
   if one.minutes() is some(minutes) and minutes >= figure.minutes { return one }
   one.outcome = :measured(figure)
   one
-}
-
-table refusal_of_fit_error(error: model.FitError) -> Refusal {
-  :too_few_days => :too_few_days
-  :erratic      => :erratic
 }
 
 fn refusal_of_log(log: Log, found: [Fault]) -> Refusal? {
