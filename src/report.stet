@@ -5,9 +5,9 @@ import ./faults { Fault }
 import ./holdover { HotRoom }
 import ./local_time
 import ./logs { Celsius, warmest_safe }
-import ./measured { Baseline, Kind }
+import ./measured { Figure, Kind }
 import ./outages { Check, Verdict }
-import ./units { Assessment, Fit, Outcome }
+import ./units { Assessment, Outcome }
 
 // `ranked` is in the order that `units.rank` gave.
 pub fn summary(ranked: [Assessment], room: HotRoom, is_measuring: Bool = false) -> Text {
@@ -69,7 +69,7 @@ fn remove_column(edit rows: List<List<Text>>, heading: Str) {
 }
 
 fn basis(outcome: Outcome) -> Text {
-  :measured(figure) = outcome else return "model"
+  :measured(figure, _) = outcome else return "model"
   "{kind_words(figure.kind)} {local_time.date(figure.stretch_began)}"
 }
 
@@ -175,32 +175,30 @@ pub fn details(one: Assessment, is_measuring: Bool = false) -> Text {
     lines.push("The compressor cools by {rounded_celsius(cooling)} an hour")
   }
 
-  if one.outcome is :modeled(promise) {
-    lines.push(
+  match one.outcome {
+    :modeled(promise) => lines.push(
       "Holdover assumes a time constant of {time_constant(promise.leak)}, starting from {celsius(promise.start)}"
     )
+    :measured(_, baseline) =>
+      lines.push("Holdover is measured, starting from {celsius(baseline.start)}")
+    :refused(_) => {}
   }
 
-  if one.outcome is :measured(_) {
-    baseline = one.baseline else panic("a unit that was measured has one")
-    lines.push("Holdover is measured, starting from {celsius(baseline.start)}")
-  }
-
-  lines.join("\n") + "\n" + check_table(fit, one.baseline, is_measuring)
+  lines.join("\n") + "\n" + check_table(fit.checks, one.figures, is_measuring)
 }
 
 fn time_constant(leak: F64) -> Text { "{(1.0 / leak).to_fixed(1)} h" }
 
-fn check_table(fit: Fit, baseline: Baseline?, is_measuring: Bool) -> Text {
-  if fit.checks.is_empty() { return "" }
+fn check_table(checks: [Check], figures: [Figure?], is_measuring: Bool) -> Text {
+  if checks.is_empty() { return "" }
   var rows: List<List<Text>> = [["Outage", "Predicted rise", "Actual rise", "Check", "Measured"]]
-  for one in fit.checks {
+  for at, one in checks {
     rows.push([
       period(one.first, one.last),
       rounded_celsius(one.predicted_rise),
       rounded_celsius(one.observed_rise),
       verdict_words(one.verdict),
-      measurement(one, baseline),
+      measurement(figures, at),
     ])
   }
 
@@ -209,8 +207,7 @@ fn check_table(fit: Fit, baseline: Baseline?, is_measuring: Bool) -> Text {
 }
 
 // Blank if the stretch doesn't count, or the unit can't be measured.
-fn measurement(checked: Check, baseline: Baseline?) -> Text {
-  known = baseline else return ""
-  figure = measured.figure(checked, known) else return ""
+fn measurement(figures: [Figure?], at: Int) -> Text {
+  some(some(figure)) = figures.get(at) else return ""
   "{kind_words(figure.kind)}, {figure.minutes} min"
 }

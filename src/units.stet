@@ -28,13 +28,13 @@ pub table Refusal | message: Str {
 }
 
 // The first two both promise a holdover.
-pub type Outcome = modeled(Holdover) | measured(Figure) | refused(Refusal)
+pub type Outcome = modeled(Holdover) | measured(Figure, Baseline) | refused(Refusal)
 
 // This is kept apart from `Assessment.minutes`, which the ranking sorts by.
 spec fn Outcome.holdover(self) -> Int? {
   match self {
     :modeled(promise) => promise.minutes
-    :measured(figure) => figure.minutes
+    :measured(figure, _) => figure.minutes
     :refused(_) => none
   }
 }
@@ -53,7 +53,8 @@ pub data Assessment {
   unusable: List<Moment>,
   worsening: Worsening?,
   fit: Fit?,
-  baseline: Baseline? = none,  // only if the unit was to be measured, and can be
+  // One for each of the fit's checks, if the unit was to be measured and can be.
+  figures: List<Figure?> = [],
   outcome: Outcome,
 }
 
@@ -98,12 +99,11 @@ spec fn Assessment.is_justified(self, log: Log, room: HotRoom) -> Bool {
       and promise.room == room
       and promise.start == fit.start
       and holdover.is_cautious(promise.leak, fit.recent, fit.fitted, fit.checks)
-    :measured(figure) => has_outage(log)
+    :measured(figure, baseline) => has_outage(log)
       and not is_still_stuck(@faults)
       and @fit is some(fit)
       and not fit.is_out_of_date(log)
       and (figure.minutes == 0 or not warm_ends.ends_warm(log))
-      and @baseline is some(baseline)
       and baseline.room == room
       and baseline.start == fit.start
       and measured.is_deciding(figure, fit.checks, baseline)
@@ -122,7 +122,7 @@ pub fn assess(log: Log, room: HotRoom) -> Assessment {
   claim result.unit == log.unit and result.repaired == log.repaired
   claim result.faults == faults.to_report(log)
   claim result.is_justified(log, room)
-  claim result.outcome is not :measured(_) and result.baseline is none
+  claim result.outcome is not :measured(_, _) and result.figures.is_empty()
 
   // The fit, its checks and the insulation flag see only what passed the screen, which was given
   // the faults that are reported. Of that, only the checks see the outages.
@@ -188,43 +188,49 @@ pub fn assess_measured(log: Log, room: HotRoom) -> Assessment {
 
   claim identical(result, Assessment {
     ..by_model,
-    baseline: result.baseline,
+    figures: result.figures,
     outcome: result.outcome,
   })
 
   // Every unit that can be measured is, and the model's outcome stands unless a figure is longer.
-  claim (result.baseline is not none)
-    == (result.fit is some(fit)
-      and not fit.is_out_of_date(log)
-      and not is_still_stuck(result.faults))
-  claim if result.fit is some(fit)
-      and result.baseline is some(baseline)
+  claim if by_model.fit is some(fit) and baseline_of(by_model, log, room) is some(baseline) {
+    result.figures == fit.checks.map(checked => measured.figure(checked, baseline))
+  } else {
+    result.figures.is_empty()
+  }
+
+  claim if by_model.fit is some(fit)
+      and baseline_of(by_model, log, room) is some(baseline)
       and measured.deciding_figure(fit.checks, baseline) is some(figure)
       and not (by_model.minutes() is some(before) and before >= figure.minutes) {
-    result.outcome == :measured(figure)
+    identical(result.outcome, :measured(figure, baseline))
   } else {
     identical(result.outcome, by_model.outcome)
   }
 
   var one = assess(log, room)
   fit = one.fit else return one
-  if is_withheld_by_sensor(one.faults) or is_too_old(log, fit) { return one }
-
-  baseline = Baseline {
-    start: fit.start,
-    routine_leak: holdover.routine_leak(fit.recent, fit.fitted),
-    room,
-  }
+  baseline = baseline_of(one, log, room) else return one
 
   // This is why a unit that ends warm is measured at 0.
   prove baseline.start > 8 or not warm_ends.ends_warm(log)
 
   deciding = measured.deciding_figure(fit.checks, baseline)
-  one.baseline = baseline
+  one.figures = fit.checks.map(checked => measured.figure(checked, baseline))
   figure = deciding else return one
   if one.minutes() is some(minutes) and minutes >= figure.minutes { return one }
-  one.outcome = :measured(figure)
+  one.outcome = :measured(figure, baseline)
   one
+}
+
+// Returns none if the unit can't be measured. `one` is the assessment of `log`.
+pub fn baseline_of(one: Assessment, log: Log, room: HotRoom) -> Baseline? {
+  claim (result is not none)
+    == (one.fit is some(fit) and not fit.is_out_of_date(log) and not is_still_stuck(one.faults))
+
+  fit = try one.fit
+  if is_withheld_by_sensor(one.faults) or is_too_old(log, fit) { return none }
+  Baseline { start: fit.start, routine_leak: holdover.routine_leak(fit.recent, fit.fitted), room }
 }
 
 fn refusal_of_log(log: Log, found: [Fault]) -> Refusal? {
@@ -254,7 +260,7 @@ fn is_too_old(log: Log, fit: Fit) -> Bool {
 pub fn Assessment.minutes(self) -> Int? {
   match @outcome {
     :modeled(promise) => promise.minutes
-    :measured(figure) => figure.minutes
+    :measured(figure, _) => figure.minutes
     :refused(_) => none
   }
 }

@@ -14,7 +14,7 @@ import ../testing/times { hour, june }
 import ../testing/truth {
   DaysAgo, Jump, OutageHour, OutageHours, OutageLeak, Room, TimeConstant, true_minutes,
 }
-import ../units { assess, assess_measured }
+import ../units { assess, assess_measured, baseline_of }
 
 test "measuring ranks units that the model refuses, and says on what basis" with scenarios {
   fleet = [
@@ -74,8 +74,10 @@ test "the details show what each stretch measured" with scenarios {
 }
 
 test "the model wins a tie with a measured holdover" {
-  one = assess_measured(Fridge { time_constant: 20.0, cooling_fails_at_hour: 18 * 24 }.log(), 35)
-  (some(fit), some(baseline)) = (one.fit, one.baseline) else panic("it can be measured")
+  log = Fridge { time_constant: 20.0, cooling_fails_at_hour: 18 * 24 }.log()
+  one = assess_measured(log, 35)
+  (some(fit), some(baseline)) =
+    (one.fit, baseline_of(one, log, 35)) else panic("it can be measured")
   expect measured.deciding_figure(fit.checks, baseline)?.minutes == 0
   expect one.outcome is :modeled(promise) and promise.minutes == 0
 }
@@ -103,7 +105,7 @@ test "however its outages differ from the model, measuring stays between the mod
     expect one.minutes() is some(after) and after >= before
   }
 
-  if one.outcome is :measured(figure) {
+  if one.outcome is :measured(figure, _) {
     truth = true_minutes(fridge.outage_leak_factor / fridge.time_constant, F64(room))
     expect figure.minutes <= truth
   }
@@ -112,7 +114,8 @@ test "however its outages differ from the model, measuring stays between the mod
 test "a unit that the model suits badly is measured at over half the truth" {
   factor = each(0.3, 2.0)
   fridge = Fridge { outage_leak_factor: factor, outages: [(240, 30)], is_door_used: false }
-  :measured(figure) = assess_measured(fridge.log(), 35).outcome else panic("it should be measured")
+  :measured(figure, _) =
+    assess_measured(fridge.log(), 35).outcome else panic("it should be measured")
   expect figure.kind == :warmed and figure.minutes * 2 > true_minutes(factor / 40.0, 35.0)
 }
 
@@ -152,7 +155,7 @@ test "a unit with no fit, an old fit or a stuck sensor can't be measured" {
     Log("A", with_signal(Fridge {}.rows(), :inside(4.55), hour(470), hour(480))),
   )
   one = assess_measured(log, 35)
-  expect one.baseline is none and one.outcome is :refused(_)
+  expect baseline_of(one, log, 35) is none and one.figures.is_empty() and one.outcome is :refused(_)
   expect one.outcome == assess(log, 35).outcome
 }
 
@@ -348,8 +351,9 @@ test "however soon after the outage's day a seal fails, measuring doesn't exceed
   }
 
   rows = with_gap(fridge.rows(), hour(24 * failure_day), hour(24 * (failure_day + unlogged_days)))
-  one = assess_measured(Log("A", rows), 35)
-  (some(fit), some(baseline)) = (one.fit, one.baseline) else return
+  log = Log("A", rows)
+  one = assess_measured(log, 35)
+  (some(fit), some(baseline)) = (one.fit, baseline_of(one, log, 35)) else return
   if measured.deciding_figure(fit.checks, baseline) is some(figure) {
     expect figure.minutes <= true_minutes(fridge.seal_leak_factor / fridge.time_constant, 35.0)
   }

@@ -252,7 +252,7 @@ test "a sensor that stays stuck after a repair doesn't pass for a unit that stay
   expect one.faults.map(fault => (fault.first, fault.last)) == [(hour(216), hour(245))]
 
   // With the earlier rows deleted, it would.
-  expect assess_measured(log.since(hour(240)), 35).outcome is :measured(_)
+  expect assess_measured(log.since(hour(240)), 35).outcome is :measured(_, _)
 }
 
 test "repairs are listed after the faults, in the ranking's order" with scenarios {

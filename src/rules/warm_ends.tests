@@ -8,7 +8,7 @@ import ../testing/hand_made { Outage, rising, scripted_rows, sound_rows }
 import ../testing/simulated { Fridge }
 import ../testing/times { hour, june }
 import ../testing/truth { minutes_of }
-import ../units { assess, assess_as_asked, assess_measured }
+import ../units { assess, assess_as_asked, assess_measured, baseline_of }
 
 // A hand-made log whose last readings are these, with the compressor on.
 fn rows_ending_in(insides: [Celsius], take rows: Rows = sound_rows()) -> Rows {
@@ -126,8 +126,8 @@ test "a warm end sets the start, unless that was already warmer" {
     (Fridge {}, 9, 9),
     (Fridge { time_constant: 20.0, cooling_fails_at_hour: 18 * 24 }, 20, 24),
   )
-  baseline =
-    assess_measured(ending_open_at(9, fridge.rows()), 35).baseline else panic("it's fitted")
+  log = ending_open_at(9, fridge.rows())
+  baseline = baseline_of(assess_measured(log, 35), log, 35) else panic("it's fitted")
   expect least <= baseline.start <= most
 }
 
@@ -172,14 +172,14 @@ test "the details start a warm unit from its last value, and give a zero no sign
 test "a unit that ends warm keeps its reason for having no holdover, and is measured at 0" {
   fast = ending_open_at(9, Fridge { outage_leak_factor: 2.0 }.rows())
   expect assess(fast, 35).outcome == :refused(:warmed_faster)
-  expect assess_measured(fast, 35).outcome is :measured(figure) and figure.minutes == 0
+  expect assess_measured(fast, 35).outcome is :measured(figure, _) and figure.minutes == 0
   untried = ending_open_at(9, Fridge { outages: [] }.rows())
   expect assess_as_asked(untried, 35, each(false, true)).outcome == :refused(:no_outage)
 }
 
 test "a warm end can leave a unit with no stretch that counts" {
   rows = Fridge { outage_leak_factor: 2.0, outages: [(240, 3)] }.rows()
-  expect assess_measured(Log("A", rows), 35).outcome is :measured(_)
+  expect assess_measured(Log("A", rows), 35).outcome is :measured(_, _)
   expect assess_measured(ending_open_at(9, rows), 35).outcome == :refused(:warmed_faster)
 }
 
