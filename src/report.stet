@@ -38,34 +38,37 @@ fn period(first: Moment, last: Moment) -> Text {
   "{local_time.format(first)} to {local_time.format(last)}"
 }
 
+table RankingColumn | heading: Str    | alignment: unicode.Align {
+  rank              | "Rank"          | :right
+  unit              | "Unit"          | :left
+  minutes           | "Minutes"       | :right
+  holdover          | "Holdover"      | :right
+  basis             | "Basis"         | :left
+  fitted_to         | "Fitted up to"  | :left
+  checks            | "Outage checks" | :left
+}
+
 fn ranking(ranked: [Assessment], room: HotRoom, is_measuring: Bool) -> Text {
-  var rows: List<List<Text>> = [
-    ["Rank", "Unit", "Minutes", "Holdover", "Basis", "Fitted up to", "Outage checks"],
-  ]
+  columns = RankingColumn.all.filter(column => is_measuring or column != :basis)
+  var rows: List<List<Text>> = [columns.map(column => copy column.heading)]
   for one in ranked {
     minutes = one.minutes() else continue
     fit = one.fit else panic("a unit with a holdover was fitted")
-    rows.push([
-      "{rows.size}",
-      one.unit,
-      "{minutes}",
-      "{minutes / 60} h {(minutes % 60).zero_pad(2)} min",
-      basis(one.outcome),
-      "{fit.last_date()}",
-      tally(fit.checks),
-    ])
+    rank = rows.size
+    rows.push(columns.map(column => match column {
+      :rank => "{rank}"
+      :unit => copy one.unit
+      :minutes => "{minutes}"
+      :holdover => "{minutes / 60} h {(minutes % 60).zero_pad(2)} min"
+      :basis => basis(one.outcome)
+      :fitted_to => "{fit.last_date()}"
+      :checks => tally(fit.checks)
+    }))
   }
 
   if rows.size == 1 { return "" }
-  if not is_measuring { remove_column(edit rows, "Basis") }
   "Cautious holdover in a {celsius(room)} room, until the inside passes {celsius(warmest_safe)}\n"
-    + unicode.format_table(rows, [:right, :left, :right, :right])
-}
-
-// The first row has the headings.
-fn remove_column(edit rows: List<List<Text>>, heading: Str) {
-  column = rows[0].find_where(cell => cell == heading) else panic("the table has that column")
-  for edit row in rows { _ = row.remove(column) }
+    + unicode.format_table(rows, columns.map(column => column.alignment))
 }
 
 fn basis(outcome: Outcome) -> Text {
@@ -189,21 +192,29 @@ pub fn details(one: Assessment, is_measuring: Bool = false) -> Text {
 
 fn time_constant(leak: F64) -> Text { "{(1.0 / leak).to_fixed(1)} h" }
 
+table CheckColumn | heading: Str     | alignment: unicode.Align {
+  outage          | "Outage"         | :left
+  predicted       | "Predicted rise" | :right
+  actual          | "Actual rise"    | :right
+  verdict         | "Check"          | :left
+  measured        | "Measured"       | :left
+}
+
 fn check_table(checks: [Check], figures: [Figure?], is_measuring: Bool) -> Text {
   if checks.is_empty() { return "" }
-  var rows: List<List<Text>> = [["Outage", "Predicted rise", "Actual rise", "Check", "Measured"]]
+  columns = CheckColumn.all.filter(column => is_measuring or column != :measured)
+  var rows: List<List<Text>> = [columns.map(column => copy column.heading)]
   for at, one in checks {
-    rows.push([
-      period(one.first, one.last),
-      rounded_celsius(one.predicted_rise),
-      rounded_celsius(one.observed_rise),
-      verdict_words(one.verdict),
-      measurement(figures, at),
-    ])
+    rows.push(columns.map(column => match column {
+      :outage => period(one.first, one.last)
+      :predicted => rounded_celsius(one.predicted_rise)
+      :actual => rounded_celsius(one.observed_rise)
+      :verdict => copy verdict_words(one.verdict)
+      :measured => measurement(figures, at)
+    }))
   }
 
-  if not is_measuring { remove_column(edit rows, "Measured") }
-  unicode.format_table(rows, [:left, :right, :right])
+  unicode.format_table(rows, columns.map(column => column.alignment))
 }
 
 // Blank if the stretch doesn't count, or the unit can't be measured.
