@@ -108,8 +108,9 @@ fn cautious_leak(recent: [Day], fitted: Model, checks: [Check]) -> F64 {
 }
 
 fn minutes_to_limit(start: Celsius, room: HotRoom, leak: F64) -> F64 {
-  if start >= warmest_safe { return 0.0 }
-  60.0 * ((degrees(room) - degrees(start)) / (degrees(room) - degrees(warmest_safe))).ln() / leak
+  (from, limit, toward) = (degrees(start), degrees(warmest_safe), degrees(room))
+  if from >= limit { return 0.0 }
+  60.0 * ((toward - from) / (toward - limit)).ln() / leak
 }
 
 pub fn whole_minutes(minutes: F64) -> Int {

@@ -124,6 +124,9 @@ pub fn assess(log: Log, room: HotRoom) -> Assessment {
   claim result.is_justified(log, room)
   claim result.outcome is not :measured(_, _) and result.figures.is_empty()
 
+  // This is why a unit that ends warm gets 0, by the model or by measuring.
+  claim if result.fit is some(fit) { fit.start > 8 or not warm_ends.ends_warm(log) }
+
   // The fit, its checks and the insulation flag see only what passed the screen, which was given
   // the faults that are reported. Of that, only the checks see the outages.
   spec passed = steps.screen(log, faults.to_report(log))
@@ -211,10 +214,6 @@ pub fn assess_measured(log: Log, room: HotRoom) -> Assessment {
   var one = assess(log, room)
   fit = one.fit else return one
   baseline = baseline_of(one, log, room) else return one
-
-  // This is why a unit that ends warm is measured at 0.
-  prove baseline.start > 8 or not warm_ends.ends_warm(log)
-
   deciding = measured.deciding_figure(fit.checks, baseline)
   one.figures = fit.checks.map(checked => measured.figure(checked, baseline))
   figure = deciding else return one
@@ -227,6 +226,7 @@ pub fn assess_measured(log: Log, room: HotRoom) -> Assessment {
 pub fn baseline_of(one: Assessment, log: Log, room: HotRoom) -> Baseline? {
   claim (result is not none)
     == (one.fit is some(fit) and not fit.is_out_of_date(log) and not is_still_stuck(one.faults))
+  claim if result is some(baseline) { baseline.room == room and baseline.start == one.fit?.start }
 
   fit = try one.fit
   if is_withheld_by_sensor(one.faults) or is_too_old(log, fit) { return none }
