@@ -40,8 +40,11 @@ There are none.
 - A sensor is stuck if 12 or more rows in a row give exactly one value, or only blank and impossible
   ones: for 6 hours inside, 12 hours for the room, 3 days for a compressor that's on, off or blank,
   6 hours for an open door, and 30 days for a closed one.
-- A missing value neither splits nor ends the spell of a stuck one. For a compressor that's on, off or
-  blank, an outage is like a gap between its values.
+- A compressor that says `outage` for as many rows and 3 days is stuck if the inside is then, or later
+  in that spell, at 8 °C or less.
+- A gap between a sensor's values counts for at most an hour of its limit, and neither splits nor ends
+  its spell. Missing values are such a gap, and so is an outage for a compressor that's on, off or blank.
+  A row's other values count, whichever it lacks.
 - A door event counts here as blank for both temperatures. So a door log that goes on after the readings
   end can withhold the holdover.
 - In a checked stretch, a whole run of readings with exactly one inside value is frozen if it has 4
@@ -57,8 +60,8 @@ There are none.
 - There's a gap if over 30 minutes pass between two readings that have all three values, even if a door
   or a stuck sensor spoils them. The 30 minutes after a gap run from the later reading, and those after
   an outage from its last row. Both include their end.
-- A day is usable if it has an hour of undisturbed rest, in a room that's warmer than the inside. A
-  fit needs 5 such days, and a leak of more than three standard errors.
+- A usable day's rest has to be in a room that's warmer than the inside. A fit needs 5 usable days,
+  and a leak of more than three standard errors.
 - Insulation is flagged if the last 14 usable days leak 15% more than an earlier period, or the last
   3 leak 50% more, by over three standard errors. A short log is split in half, and needs 10 days.
 
@@ -68,8 +71,8 @@ There are none.
   A stretch that "stayed colder" supports it on the same terms.
 - A stretch's leak is measured twice: from its start, and from its first reading that's 30 minutes or
   more after that. Each takes that same rise and room. Only the first bears on the verdict. The larger,
-  or the only one, limits the model's holdover. If it's above the fit of its time, the routine leak is
-  scaled up to match.
+  or the only one, limits the model's holdover, however old the outage. If it's above the fit of its
+  time, the routine leak is scaled up to match.
 
 ### The start and the ranking
 - A day's peak is its warmest reading while the compressor rests, or has run undisturbed for 2 hours
@@ -93,7 +96,8 @@ There are none.
 - The leak then is the smaller of the check's fit and that of the last 7 usable days, taken together, up
   to and including the stretch's first date. If there are fewer, it takes those, and if none, the unit's
   first usable day. If their leak is 0 or less, the figure is 0.
-- A measured holdover's date is its stretch's first, even if the span begins later.
+- A measured holdover's date is its stretch's first, even if the span begins later. `--details` shows
+  each counted stretch's own figure.
 
 ### With `--repaired`
 - The unit is judged as if its rows from before the repair had been deleted, with three exceptions.
@@ -102,5 +106,7 @@ There are none.
   - A stuck spell that runs across the repair is still a fault, and its readings are left out. If it's
     only long enough with its earlier part, it's listed first, and from its real start. That doesn't go
     for a door that stays closed, whose 30 days count from the repair.
-- A value with no unit before its `=` can't be read. Spaces around the unit or the time aren't dropped.
-- A malformed log is reported before a unit that isn't in the logs.
+- The time is written as in the logs, and a date alone is Rwanda's. A value with no unit before its `=`
+  can't be read. Spaces around the unit or the time aren't dropped.
+- The earlier rows still have to be well formed, and a malformed log is reported before a unit that isn't
+  in the logs.
