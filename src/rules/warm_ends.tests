@@ -36,23 +36,17 @@ fn ending_open_at(inside: Celsius, take rows: Rows) -> Log {
 }
 
 test "a unit that's already warm has no time left, whatever else its rows say" with scenarios {
-  // Nothing cools these units from noon on the 6th, or from noon on the 7th if the door is opened.
+  // Nothing cools these three for their last 72 readings, from noon on the 6th.
   failed = june(6) + 12h
   warm = rows_ending_in(uncooled(72))
   unpowered = with_signal(warm, :compressor(:outage), failed, june(8))
   blanks = without(warm, :room, time => time > failed and (time - failed) / 30m % 4 == 3)
-
+  end = warm.readings.size
   var trips = copy warm
-  for edit reading in trips.readings {
-    if reading.time > failed and (reading.time - failed) / 30m % 3 == 2 {
-      reading.compressor = :off
-    }
-  }
+  for at in end - 70..end by 3 { trips.readings[at].compressor = :off }
 
   var opened = rows_ending_in(uncooled(24))
-  for edit mark in opened.door_marks {
-    if mark.time > june(7) + 12h and (mark.time - failed) / 30m % 3 == 1 { mark.door = :open }
-  }
+  for at in end - 23..end by 3 { opened.door_marks[at].door = :open }
 
   fleet = [
     to_csv("Trips", trips),
